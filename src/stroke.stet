@@ -1,0 +1,135 @@
+// The steno keyboard, and how strokes and outlines are read and written.
+
+pub type Hand = left | right
+
+// The keys, in steno order. A digit stands for its key together with the number bar. The number
+// bar, the asterisk and the vowels belong to neither side of the keyboard.
+pub table Key | letter: u8 | digit: u8? | hand: Hand? {
+  number_bar  | '#'        | none       | none
+  left_s      | 'S'        | '1'        | :left
+  left_t      | 'T'        | '2'        | :left
+  left_k      | 'K'        | none       | :left
+  left_p      | 'P'        | '3'        | :left
+  left_w      | 'W'        | none       | :left
+  left_h      | 'H'        | '4'        | :left
+  left_r      | 'R'        | none       | :left
+  a           | 'A'        | '5'        | none
+  o           | 'O'        | '0'        | none
+  asterisk    | '*'        | none       | none
+  e           | 'E'        | none       | none
+  u           | 'U'        | none       | none
+  right_f     | 'F'        | '6'        | :right
+  right_r     | 'R'        | none       | :right
+  right_p     | 'P'        | '7'        | :right
+  right_b     | 'B'        | none       | :right
+  right_l     | 'L'        | '8'        | :right
+  right_g     | 'G'        | none       | :right
+  right_t     | 'T'        | '9'        | :right
+  right_s     | 'S'        | none       | :right
+  right_d     | 'D'        | none       | :right
+  right_z     | 'Z'        | none       | :right
+}
+
+// The keys that are pressed together, with a bit for each. They have no order.
+pub data Stroke { bits: u32 }
+
+pub type Outline = List<Stroke>
+
+pub table Mistake | advice: Str {
+  no_keys         | "it has no keys"
+  unknown_key     | "it has a character that isn't a steno key"
+  repeated_key    | "it has the same key, or a hyphen, twice"
+  wrong_hand      | "it has a key on the other hand's side"
+  unclear_hand    | "an S, T, P or R could be on either hand, so write LEFT-RIGHT"
+}
+
+pub data BadStroke { written: Text, mistake: Mistake }
+
+pub fn BadStroke.message(self) -> Text { "can't read the stroke '{@written}': {@mistake.advice}" }
+
+pub fn Stroke.has(self, key: Key) -> Bool { ((@bits >> Int(key)) & 1) == 1 }
+
+fn Stroke.with_key(self, key: Key) -> Stroke {
+  claim every other: Key { result.has(other) == (other == key or @has(other)) }
+
+  Stroke { bits: @bits | (u32(1) << Int(key)) }
+}
+
+fn Key.is_written_as(self, symbol: u8) -> Bool { @letter == symbol or @digit == symbol }
+
+fn is_vowel_or_hyphen(symbol: u8) -> Bool { symbol is 'A' | 'O' | 'E' | 'U' | '5' | '0' | '-' }
+
+// Whether these are all left-hand keys, in steno order. By custom, such a stroke needs no hyphen.
+fn is_left_hand_in_order(written: [u8]) -> Bool {
+  var rest = written
+  for key in Key.all {
+    if key.hand != :right and rest.first() is some(symbol) and key.is_written_as(symbol) {
+      rest = rest[1..]
+    }
+  }
+
+  rest.is_empty()
+}
+
+// Returns the side of a stroke that a position is on, or none if the spelling doesn't show it.
+// The vowels and the hyphen divide the sides. The asterisk does so only if there are none of those.
+fn side_at(written: [u8], at: Size) -> Hand? {
+  require at < written.size
+
+  before = written[..at]
+  after = written[at + 1..]
+  match (before.any(is_vowel_or_hyphen), after.any(is_vowel_or_hyphen)) {
+    (false, true) => :left
+    (true, false) => :right
+    (true, true) => none
+    (false, false) if after.has('*') => :left
+    (false, false) if before.has('*') => :right
+    (false, false) => if is_left_hand_in_order(written) { :left } else { none }
+  }
+}
+
+// Returns the key that a letter or a digit stands for on this side of a stroke.
+fn key_for(symbol: u8, side: Hand?) -> Key fails Mistake {
+  first = Key.all.first_where(key => key.is_written_as(symbol)) else fail :unknown_key
+  last = Key.all.last_where(key => key.is_written_as(symbol)) else fail :unknown_key
+  if side is none and first != last { fail :unclear_hand }
+  if side is none or first.hand is none or first.hand == side { return first }
+  if last.hand != side { fail :wrong_hand }
+  last
+}
+
+// Reads a stroke whose keys may be in any order on each side. It never guesses at a hand.
+pub fn parse_stroke(written: [u8]) -> Stroke fails Mistake {
+  if written.count(symbol => symbol == '-') > 1 { fail :repeated_key }
+
+  var stroke = Stroke { bits: 0 }
+  for at, symbol in written {
+    if symbol == '-' { continue }
+    key = key_for(symbol, side_at(written, at))
+    if stroke.has(key) { fail :repeated_key }
+    stroke = stroke.with_key(key)
+  }
+
+  if stroke.bits == 0 { fail :no_keys }
+  if written.any(symbol => symbol.is_digit()) { stroke.with_key(:number_bar) } else { stroke }
+}
+
+pub fn parse_outline(written: Str) -> Outline fails BadStroke {
+  written.split('/')
+    .map(part => parse_stroke(part) catch mistake { fail BadStroke { written: part, mistake } })
+}
+
+// Writes the keys in steno order, with a hyphen if nothing else shows where the right hand begins.
+pub fn Stroke.spelling(self) -> Text {
+  var written = "", is_divided = false
+  for key in Key.all {
+    if not @has(key) { continue }
+    if key.hand == :right and not is_divided { written.push('-') }
+    is_divided = key.hand != :left and key != :number_bar
+    written.push(key.letter)
+  }
+
+  written
+}
+
+pub fn spell(outline: [Stroke]) -> Text { outline.map(stroke => stroke.spelling()).join("/") }
