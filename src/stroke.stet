@@ -39,7 +39,7 @@ pub table Mistake | advice: Str {
   no_keys         | "it has no keys"
   unknown_key     | "it has a character that isn't a steno key"
   repeated_key    | "it has the same key, or a hyphen, twice"
-  wrong_hand      | "it has a key on the other hand's side"
+  wrong_hand      | "it has a key that isn't on its own hand's side"
   unclear_hand    | "an S, T, P or R could be on either hand, so write LEFT-RIGHT"
 }
 
@@ -71,42 +71,92 @@ fn is_left_hand_in_order(written: [u8]) -> Bool {
   rest.is_empty()
 }
 
-// Returns the side of a stroke that a position is on, or none if the spelling doesn't show it.
-// The vowels and the hyphen divide the sides. The asterisk does so only if there are none of those.
-fn side_at(written: [u8], at: Size) -> Hand? {
+// Where a character is in a written stroke. It's `unknown` if nothing divides the stroke.
+type Side = left | middle | right | unknown
+
+// The vowels and the hyphen divide a stroke. The asterisk does so only if there are none of those.
+fn side_at(written: [u8], at: Size) -> Side {
   require at < written.size
+
+  claim if written[..at].any(is_vowel_or_hyphen) { result is :middle | :right }
+  claim if written[at + 1..].any(is_vowel_or_hyphen) { result is :left | :middle }
 
   before = written[..at]
   after = written[at + 1..]
   match (before.any(is_vowel_or_hyphen), after.any(is_vowel_or_hyphen)) {
     (false, true) => :left
     (true, false) => :right
-    (true, true) => none
+    (true, true) => :middle
     (false, false) if after.has('*') => :left
     (false, false) if before.has('*') => :right
-    (false, false) => if is_left_hand_in_order(written) { :left } else { none }
+    (false, false) => if is_left_hand_in_order(written) { :left } else { :unknown }
   }
 }
 
+table may_be_written(hand: Hand?, side: Side) -> Bool {
+  none         | _        => true
+  _            | :unknown => true
+  some(:left)  | :left    => true
+  some(:right) | :right   => true
+  _            | _        => false
+}
+
 // Returns the key that a letter or a digit stands for on this side of a stroke.
-fn key_for(symbol: u8, side: Hand?) -> Key fails Mistake {
+fn key_for(symbol: u8, side: Side) -> Key fails Mistake {
+  claim if succeeds {
+    result.is_written_as(symbol) and may_be_written(result.hand, side)
+  }
+
+  // Where the side isn't known, a letter is accepted only if no other key has it.
+  claim if succeeds and side == :unknown {
+    every key: Key {
+      if key.is_written_as(symbol) { key == result }
+    }
+  }
+
   first = Key.all.first_where(key => key.is_written_as(symbol)) else fail :unknown_key
   last = Key.all.last_where(key => key.is_written_as(symbol)) else fail :unknown_key
-  if side is none and first != last { fail :unclear_hand }
-  if side is none or first.hand is none or first.hand == side { return first }
-  if last.hand != side { fail :wrong_hand }
-  last
+  if first != last and side is :middle | :unknown { fail :unclear_hand }
+  if may_be_written(first.hand, side) { return first }
+  if may_be_written(last.hand, side) { return last }
+  fail :wrong_hand
+}
+
+// Whether the key is written at this position, with no vowel or hyphen between it and its own end
+// of the stroke.
+spec fn is_on_own_side(key: Key, written: [u8], at: Int) -> Bool {
+  0 <= at < written.size and key.is_written_as(written[at]) and match key.hand {
+    some(:left) => not written[..at].any(is_vowel_or_hyphen)
+    some(:right) => not written[at + 1..].any(is_vowel_or_hyphen)
+    none => true
+  }
 }
 
 // Reads a stroke whose keys may be in any order on each side. It never guesses at a hand.
 pub fn parse_stroke(written: [u8]) -> Stroke fails Mistake {
+  // A key is only pressed if it's written on its own hand's side. A digit adds the number bar.
+  claim if succeeds {
+    every key: Key {
+      if result.has(key) and key != :number_bar {
+        any at in 0..written.size { is_on_own_side(key, written, at) }
+      }
+    }
+  }
+
   if written.count(symbol => symbol == '-') > 1 { fail :repeated_key }
 
   var stroke = Stroke { bits: 0 }
   for at, symbol in written {
+    invariant every pressed: Key {
+      if stroke.has(pressed) {
+        any i in 0..at { is_on_own_side(pressed, written, i) }
+      }
+    }
+
     if symbol == '-' { continue }
     key = key_for(symbol, side_at(written, at))
     if stroke.has(key) { fail :repeated_key }
+    prove is_on_own_side(key, written, at)
     stroke = stroke.with_key(key)
   }
 

@@ -38,7 +38,7 @@ test "a shared letter's side says which hand it's on" {
 
 test "a hand is never guessed" {
   expect parse_stroke(each("TS", "SS", "KT", "FR", "RF", "ATE", "AT-")) fails :unclear_hand
-  expect parse_stroke(each("TAK", "-K", "ZA", "-2")) fails :wrong_hand
+  expect parse_stroke(each("TAK", "-K", "ZA", "-2", "-10", "AKE")) fails :wrong_hand
 }
 
 test "what isn't a stroke is refused" {
@@ -46,4 +46,12 @@ test "what isn't a stroke is refused" {
   expect parse_stroke(each("CAT", "kat", "KA T", "KÄ")) fails :unknown_key
   expect parse_stroke(each("TTA", "2TA", "K--T", "**")) fails :repeated_key
   expect parse_outline(each("", "KAT/", "KAT//HROG")) fails BadStroke { mistake: :no_keys, .. }
+}
+
+test "every possible stroke reads back from its spelling, so no two share one" {
+  set_time_limit(300s)
+  for bits in 1..1 << 23 {
+    stroke = Stroke { bits: u32(bits) }
+    expect parse_stroke(stroke.spelling()) == stroke
+  }
 }
