@@ -1,0 +1,47 @@
+// One dictionary, and its file format: a JSON object from outlines to texts, as Plover writes it.
+import json
+import ./stroke { Outline, Stroke, parse_outline, spell }
+
+// From the highest priority to the lowest.
+pub type Layer = case | personal | base
+pub Layer is json.Json
+
+pub fn Layer.is_above(self, other: Layer) -> Bool { Int(self) < Int(other) }
+
+pub type Dictionary {
+  pub readonly layer: Layer,
+  pub readonly texts: Map<Outline, Text> = Map(),
+  pub readonly max_strokes: Size = 0,
+}
+  claim every outline, _ in @texts { 1 <= outline.size <= @max_strokes }
+
+pub fn Dictionary.new(layer: Layer) -> Dictionary { Dictionary { layer } }
+
+pub fn Dictionary.add(edit self, outline: [Stroke], text: Str) {
+  require not outline.is_empty() and not @texts.has(outline)
+
+  @max_strokes = max(@max_strokes, outline.size)
+  @texts.put(outline, text)
+}
+
+pub data BadDictionary { reason: Text }
+
+// One bad entry fails the whole file, since skipping it could uncover an entry that it should hide.
+pub fn parse(layer: Layer, source: [u8]) -> Dictionary fails BadDictionary {
+  entries = json.decode<Map<Text, Text>>(source) catch e { fail BadDictionary { reason: "{e}" } }
+
+  var dictionary = Dictionary(layer)
+  for written, text in entries {
+    outline = parse_outline(written) catch e {
+      fail BadDictionary { reason: "in '{written}', {e.message()}" }
+    }
+
+    if not dictionary.texts.has(outline) {
+      dictionary.add(outline, text)
+    } else if dictionary.texts[outline] != text {
+      fail BadDictionary { reason: "'{written}' gives {spell(outline)} a second meaning" }
+    }
+  }
+
+  dictionary
+}

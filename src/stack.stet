@@ -1,0 +1,61 @@
+// The active dictionaries, and the two rules for searching them: priority and longest match.
+import ./dictionary { Dictionary, Layer }
+import ./stroke { Stroke }
+
+// A copy of a stack shares its dictionaries, so it's cheap.
+pub type Stack { pub readonly dictionaries: List<Frozen<Dictionary>> = [] }
+  // The highest dictionary comes first.
+  claim every j in 0..@dictionaries.size {
+    every i in 0..j { not @dictionaries[j].layer.is_above(@dictionaries[i].layer) }
+  }
+
+pub fn Stack.new() -> Stack { Stack {} }
+
+// Adds a dictionary, just above any others of its layer.
+pub fn Stack.add(edit self, take dictionary: Dictionary) {
+  at = @dictionaries.find_where(other => not other.layer.is_above(dictionary.layer))
+  @dictionaries.insert(at else @dictionaries.size, Frozen.of(dictionary))
+}
+
+// What a dictionary says that an outline means.
+pub data Entry { layer: Layer, text: Text }
+
+pub fn Stack.has(self, outline: [Stroke]) -> Bool {
+  @dictionaries.any(dictionary => dictionary.texts.has(outline))
+}
+
+// Returns the entry for exactly this outline.
+pub fn Stack.lookup(self, outline: [Stroke]) -> Entry? {
+  claim (result is not none) == @has(outline)
+  claim if result is some(entry) { @is_visible(outline, entry) }
+
+  highest = try @dictionaries.first_where(dictionary => dictionary.texts.has(outline))
+  Entry { layer: highest.layer, text: highest.texts[outline] }
+}
+
+// Whether a dictionary has this entry, and no higher one has the outline.
+pub spec fn Stack.is_visible(self, outline: [Stroke], entry: Entry) -> Bool {
+  (any holder in @dictionaries {
+    holder.layer == entry.layer and holder.texts.get(outline) == entry.text
+  })
+    and every other in @dictionaries {
+      if other.layer.is_above(entry.layer) { not other.texts.has(outline) }
+    }
+}
+
+// Returns the number of strokes in the longest outline that `strokes` begins with, or 0 if no
+// dictionary has one.
+pub fn Stack.longest_match(self, strokes: [Stroke]) -> Size {
+  claim result <= strokes.size
+  claim if result > 0 { @has(strokes[..result]) }
+  claim every size in result + 1..=strokes.size { not @has(strokes[..size]) }
+
+  var longest: Size = 0
+  for dictionary in @dictionaries {
+    for size in longest + 1..min(strokes.size, dictionary.max_strokes) + 1 {
+      if dictionary.texts.has(strokes[..size]) { longest = size }
+    }
+  }
+
+  longest
+}
