@@ -1,4 +1,4 @@
-// steno --port PORT
+// steno --port PORT --base FILE [--personal FILE] [--case FILE]
 //
 // A UDP server that looks up steno outlines. README.md describes its requests.
 
@@ -7,6 +7,7 @@ import io
 import net
 import serving
 import tasks
+import ./files { Source }
 import ./server
 
 // Only this machine may ask. A case dictionary is confidential, and on an open network a forged
@@ -14,16 +15,27 @@ import ./server
 const host: Host = "127.0.0.1"
 
 data Options is cli.Cli {
-  port: net.Port,  // the UDP port to listen on, on this machine
+  port: net.Port,       // the UDP port to listen on, on this machine
+  base: cli.File,       // the base dictionary
+  personal: cli.File?,  // the personal dictionary, which overrides the base one
+  case: cli.File?,      // the case dictionary, which overrides both
+}
+
+fn Options.sources(self) -> List<Source> {
+  var sources: List<Source> = [Source { layer: :base, path: @base.path() }]
+  if @personal is some(file) { sources.push(Source { layer: :personal, path: file.path() }) }
+  if @case is some(file) { sources.push(Source { layer: :case, path: file.path() }) }
+  sources
 }
 
 fn main() -> u8 {
   options = cli.read<Options>("steno") catch e { return cli.report(e) }
+  stack = files.load(options.sources()) catch e { return io.report(2, "steno: {e}") }
   _serving = serving.begin()
   socket = net.listen_udp(host, options.port) catch e { return io.report(1, "steno: {e}") }
   port = LocalPort.of_socket(socket) else panic("an open UDP socket has a port")
   Console.line("listening on 127.0.0.1:{port}")
   was_told_to_stop =
-    tasks.cancel_when(() => server.serve(socket), () => { _ = Signal.wait_for_term() })
+    tasks.cancel_when(() => server.serve(socket, stack), () => { _ = Signal.wait_for_term() })
   if was_told_to_stop { 0 } else { io.report(1, "steno: the socket failed") }
 }

@@ -1,9 +1,20 @@
 // These tests run the real main on a simulated network, disk and clock.
-import server/scenarios { checkpoint, send_sigterm, udp_connect_to, write_bytes }
+import server/scenarios { checkpoint, run_command, send_sigterm, udp_connect_to, write_bytes }
 
 with scenarios
 
-fn with_server(scenario: fn()) { scenarios.run(main, settings: ["--port", "8090"], scenario) }
+fn with_server(scenario: fn()) {
+  scenarios.run(
+    main,
+    settings: ["--port", "8090", "--base", "base", "--personal", "personal", "--case", "case"],
+    files: [
+      ("base", `{"KAT":"cat","HROG":"log","HROG/EUBG":"logic","T":"it","-T":"the","TKO":"do"}`),
+      ("personal", `{"TKAO":"do"}`),
+      ("case", `{"TKO":"Ms. Doe"}`),
+    ],
+    scenario,
+  )
+}
 
 // Returns the reply, which is empty if none comes.
 fn ask(request: [u8], client: Str = "client") -> Text {
@@ -41,5 +52,23 @@ test "it stops cleanly when it's told to" {
     since = checkpoint()
     send_sigterm()
     expect since.exit_codes() == [0]
+  })
+}
+
+test "translate says which dictionary each piece came from" {
+  with_server(() => {
+    expect ask(`{"op":"translate","outline":"KTO/TKAO/-Z"}`)
+      == `{"ok":true,"outline":"TKO/TKAO/-Z","text":"Ms. Doe do -Z","complete":false,"pieces":[`
+        + `{"outline":"TKO","text":"Ms. Doe","dictionary":"case"},`
+        + `{"outline":"TKAO","text":"do","dictionary":"personal"},{"outline":"-Z","text":"-Z"}]}`
+  })
+}
+
+test "it doesn't start with a missing or broken dictionary" {
+  scenarios.run(main, autostart: false, files: [("good", `{}`), ("bad", `{"CAT":"cat"}`)], () => {
+    expect run_command("--port 8090 --base good --case missing").exit_code == 2
+    result = run_command("--port 8090 --base good --case bad")
+    expect result.exit_code == 2
+    expect result.stderr.contains(`"bad": in 'CAT', can't read the stroke`)
   })
 }

@@ -1,14 +1,19 @@
 // The wire format. A request is one JSON object in one datagram, and so is its reply.
 import json { Json }
+import ./dictionary { Layer }
+import ./stack { Stack }
 import ./stroke { parse_outline, spell }
+import ./translate { Translation, translate }
 
 // The most that UDP carries over IPv4.
 pub const max_datagram_size = 65_507
 
-type Request = normalize(OutlineQuery)
+type Request = normalize(OutlineQuery) | translate(OutlineQuery)
 Request is Json { tag = :member("op") }
 
 data OutlineQuery { id: Int?, outline: Text }
+
+data PieceReply is Json { outline: Text, text: Text, dictionary: Layer? }
 
 pub type ErrorCode = bad_request | bad_stroke
 
@@ -31,18 +36,37 @@ pub fn refusal(datagram: [u8], code: ErrorCode, message: Str) -> Text {
   begin_reply(datagram, false).text("error", code.name).text("message", message).finish()
 }
 
-pub fn reply_to(datagram: [u8]) -> Text {
+pub fn reply_to(stack: Stack, datagram: [u8]) -> Text {
   request = json.decode_strict<Request>(datagram) catch e {
     return refusal(datagram, :bad_request, "{e}")
   }
 
-  answer(request, begin_reply(datagram, true)).finish() catch e {
+  answer(stack, request, begin_reply(datagram, true)).finish() catch e {
     refusal(datagram, :bad_stroke, e.message())
   }
 }
 
-fn answer(request: Request, take reply: json.Writer) -> json.Writer {
+fn answer(stack: Stack, request: Request, take reply: json.Writer) -> json.Writer {
   match request {
     :normalize(query) => reply.put("outline", spell(parse_outline(query.outline)))
+    :translate(query) => answer_translate(stack, query, reply)
   }
+}
+
+fn answer_translate(stack: Stack, query: OutlineQuery, take reply: json.Writer) -> json.Writer {
+  outline = parse_outline(query.outline)
+  translation = translate(stack, outline)
+  reply
+    .put("outline", spell(outline))
+    .put("text", translation.text)
+    .put("complete", translation.is_complete)
+    .put("pieces", pieces_of(translation))
+}
+
+fn pieces_of(translation: Translation) -> List<PieceReply> {
+  translation.pieces.map(piece => PieceReply {
+    outline: spell(piece.outline),
+    text: piece.text,
+    dictionary: piece.layer,
+  })
 }

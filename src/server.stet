@@ -2,6 +2,7 @@
 import net
 import tasks
 import ./protocol
+import ./stack { Stack }
 
 data Datagram { sender: net.Peer, bytes: List<u8> }
 
@@ -14,19 +15,19 @@ fn next_datagram(socket: net.Socket) -> tasks.Next<Datagram> {
   }
 }
 
-fn handle(socket: net.Socket, request: Datagram) {
+fn handle(socket: net.Socket, stack: Stack, request: Datagram) {
   if not protocol.deserves_reply(request.bytes) { return }
 
   // No request changes anything, so a client whose reply is lost can just ask again.
-  _ = Udp.reply(socket, request.sender, protocol.reply_to(request.bytes))
+  _ = Udp.reply(socket, request.sender, protocol.reply_to(stack, request.bytes))
 }
 
 // Returns true if it was canceled, and false if the socket failed.
-pub fn serve(socket: net.Socket) -> Bool {
+pub fn serve(socket: net.Socket, stack: Stack) -> Bool {
   tasks.workers<Datagram>(
     limits: tasks.request_limits,
     () => next_datagram(socket),
-    request => handle(socket, request),
+    request => handle(socket, stack, request),
   )
   tasks.is_canceled()
 }
