@@ -12,6 +12,8 @@ pub type Dictionary {
   pub readonly layer: Layer,
   pub readonly texts: Map<Outline, Text> = Map(),
   pub readonly max_strokes: Size = 0,
+  by_text: Map<List<u8>, List<Outline>> = Map(),
+  endings: Set<Outline> = Set(),
 }
   claim every outline, _ in @texts { 1 <= outline.size <= @max_strokes }
 
@@ -22,7 +24,14 @@ pub fn Dictionary.add(edit self, outline: [Stroke], text: Str) {
 
   @max_strokes = max(@max_strokes, outline.size)
   @texts.put(outline, text)
+  @by_text.get_or_insert(text.bytes, []).push(outline)
+  for start in 1..outline.size { @endings.add(outline[start..]) }
 }
+
+pub fn Dictionary.outlines_for(self, text: [u8]) -> [Outline] { @by_text.get(text) else [] }
+
+// Whether a longer outline ends with these strokes.
+pub fn Dictionary.has_ending(self, strokes: [Stroke]) -> Bool { @endings.has(strokes) }
 
 pub data BadDictionary { reason: Text }
 

@@ -72,3 +72,14 @@ test "it doesn't start with a missing or broken dictionary" {
     expect result.stderr.contains(`"bad": in 'CAT', can't read the stroke`)
   })
 }
+
+test "write offers outlines for a phrase, and leaves out what the case dictionary hides" {
+  with_server(() => {
+    expect ask(`{"op":"write","text":"do the logic"}`)
+      == `{"ok":true,"outlines":["TKAO/-T/HROG/EUBG"]}`
+    expect ask(`{"op":"write","text":"dog"}`) == `{"ok":true,"outlines":[]}`
+    expect ask(`{"op":"write","text":"do","limit":0}`).contains("bad_request")
+    expect ask(`{"op":"write","text":"` + "it ".repeat(199) + `it"}`).contains("T/".repeat(199))
+    expect ask(`{"op":"write","text":"` + "it ".repeat(200) + `it"}`).contains("too many words")
+  })
+}

@@ -3,15 +3,24 @@ import json { Json }
 import ./dictionary { Layer }
 import ./stack { Stack }
 import ./stroke { parse_outline, spell }
+import ./suggest { suggest }
 import ./translate { Translation, translate }
 
 // The most that UDP carries over IPv4.
 pub const max_datagram_size = 65_507
 
-type Request = normalize(OutlineQuery) | translate(OutlineQuery)
+const max_phrase_words = 200
+
+type Phrase = Text where it.count(" ") < max_phrase_words, "has too many words"
+
+// How many results a reply may list.
+type Limit = Int where 1 <= it <= 500
+
+type Request = normalize(OutlineQuery) | translate(OutlineQuery) | write(PhraseQuery)
 Request is Json { tag = :member("op") }
 
 data OutlineQuery { id: Int?, outline: Text }
+data PhraseQuery { id: Int?, text: Phrase, limit: Limit = 10 }
 
 data PieceReply is Json { outline: Text, text: Text, dictionary: Layer? }
 
@@ -50,6 +59,7 @@ fn answer(stack: Stack, request: Request, take reply: json.Writer) -> json.Write
   match request {
     :normalize(query) => reply.put("outline", spell(parse_outline(query.outline)))
     :translate(query) => answer_translate(stack, query, reply)
+    :write(query) => answer_write(stack, query, reply)
   }
 }
 
@@ -61,6 +71,10 @@ fn answer_translate(stack: Stack, query: OutlineQuery, take reply: json.Writer) 
     .put("text", translation.text)
     .put("complete", translation.is_complete)
     .put("pieces", pieces_of(translation))
+}
+
+fn answer_write(stack: Stack, query: PhraseQuery, take reply: json.Writer) -> json.Writer {
+  reply.put("outlines", suggest(stack, query.text, query.limit).map(outline => spell(outline)))
 }
 
 fn pieces_of(translation: Translation) -> List<PieceReply> {

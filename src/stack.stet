@@ -1,6 +1,6 @@
 // The active dictionaries, and the two rules for searching them: priority and longest match.
 import ./dictionary { Dictionary, Layer }
-import ./stroke { Stroke }
+import ./stroke { Outline, Stroke }
 
 // A copy of a stack shares its dictionaries, so it's cheap.
 pub type Stack { pub readonly dictionaries: List<Frozen<Dictionary>> = [] }
@@ -58,4 +58,27 @@ pub fn Stack.longest_match(self, strokes: [Stroke]) -> Size {
   }
 
   longest
+}
+
+// Returns the outline of each entry for exactly this text, apart from those that are hidden.
+pub fn Stack.outlines_for(self, text: [u8]) -> List<Outline> {
+  claim every outline in result {
+    not outline.is_empty() and @lookup(outline) is some(entry) and entry.text.bytes == text
+  }
+
+  @dictionaries.flat_map(dictionary => dictionary.outlines_for(text).filter(outline => {
+    @lookup(outline) is some(entry) and entry.layer == dictionary.layer and entry.text.bytes == text
+  }))
+}
+
+// Returns the strokes at the start of `strokes` that an entry which began earlier could take.
+pub fn Stack.exposed_strokes(self, strokes: [Stroke]) -> Outline {
+  var exposed: Size = 0
+  for dictionary in @dictionaries {
+    for size in exposed + 1..=min(strokes.size, dictionary.max_strokes) {
+      if dictionary.has_ending(strokes[..size]) { exposed = size }
+    }
+  }
+
+  strokes[..exposed]
 }

@@ -32,6 +32,7 @@ pub table Key | letter: u8 | digit: u8? | hand: Hand? {
 
 // The keys that are pressed together, with a bit for each. They have no order.
 pub data Stroke { bits: u32 }
+pub Stroke is Ordered
 
 pub type Outline = List<Stroke>
 
@@ -48,6 +49,8 @@ pub data BadStroke { written: Text, mistake: Mistake }
 pub fn BadStroke.message(self) -> Text { "can't read the stroke '{@written}': {@mistake.advice}" }
 
 pub fn Stroke.has(self, key: Key) -> Bool { ((@bits >> Int(key)) & 1) == 1 }
+
+pub fn Stroke.key_count(self) -> Int { @bits.count_ones() }
 
 fn Stroke.with_key(self, key: Key) -> Stroke {
   claim every other: Key { result.has(other) == (other == key or @has(other)) }

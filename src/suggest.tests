@@ -1,0 +1,34 @@
+import ./helpers { stack_of }
+import ./stroke { spell }
+
+fn offered(stack: Stack, phrase: Str, limit: Size = 10) -> List<Text> {
+  suggest(stack, phrase, limit).map(outline => spell(outline))
+}
+
+test "the fewest strokes come first, and then the fewest keys" {
+  stack = stack_of(`{"EUPB":"in","TPH":"in","-T":"the","TPH-T":"in the"}`)
+  expect offered(stack, "in the") == ["TPH-T", "TPH/-T", "EUPB/-T"]
+  expect offered(stack, "in the", limit: 2) == ["TPH-T", "TPH/-T"]
+}
+
+test "a hidden entry isn't offered, and one that's repeated is offered once" {
+  stack = stack_of(base: `{"TKO":"do","TKAO":"do"}`, case: `{"TKO":"Doe","TKAO":"do"}`)
+  expect offered(stack, "do") == ["TKAO"]
+  expect offered(stack, "Doe do") == ["TKO/TKAO"]
+}
+
+test "words that would run together aren't offered" {
+  base = `{"KAT":"cat","HROG":"log","HROG/EUBG":"logic","KAT/HROG":"catalog"}`
+  expect offered(stack_of(base), each("cat log", "cat logic")).is_empty()
+  expect offered(stack_of(base, personal: `{"KA*T":"cat"}`), "cat log") == ["KA*T/HROG"]
+}
+
+test "a harder ending is found when the easiest one clashes two words earlier" {
+  stack = stack_of(`{"KAT":"cat","A":"a","HROG":"log","HRO*G":"log","KAT/A/HROG":"catalog"}`)
+  expect offered(stack, "cat a log", limit: 1) == ["KAT/A/HRO*G"]
+}
+
+test "the text has to match exactly" {
+  stack = stack_of(`{"KAT":"cat"}`)
+  expect offered(stack, each("", " ", "Cat", "cat ", " cat", "cat  cat", "catcat")).is_empty()
+}
