@@ -13,6 +13,7 @@ pub type Dictionary {
   pub readonly texts: Map<Outline, Text> = Map(),
   pub readonly max_strokes: Size = 0,
   by_text: Map<List<u8>, List<Outline>> = Map(),
+  by_first_stroke: Map<Stroke, List<Outline>> = Map(),
   endings: Set<Outline> = Set(),
 }
   claim every outline, _ in @texts { 1 <= outline.size <= @max_strokes }
@@ -25,10 +26,18 @@ pub fn Dictionary.add(edit self, outline: [Stroke], text: Str) {
   @max_strokes = max(@max_strokes, outline.size)
   @texts.put(outline, text)
   @by_text.get_or_insert(text.bytes, []).push(outline)
+  @by_first_stroke.get_or_insert(outline[0], []).push(outline)
   for start in 1..outline.size { @endings.add(outline[start..]) }
 }
 
 pub fn Dictionary.outlines_for(self, text: [u8]) -> [Outline] { @by_text.get(text) else [] }
+
+pub fn Dictionary.outlines_starting_with(self, strokes: [Stroke]) -> List<Outline> {
+  require not strokes.is_empty()
+
+  outlines = @by_first_stroke.get(strokes[0]) else return []
+  outlines.filter(outline => outline.first_items(strokes.size) == strokes)
+}
 
 // Whether a longer outline ends with these strokes.
 pub fn Dictionary.has_ending(self, strokes: [Stroke]) -> Bool { @endings.has(strokes) }

@@ -9,7 +9,7 @@ fn with_server(scenario: fn()) {
     settings: ["--port", "8090", "--base", "base", "--personal", "personal", "--case", "case"],
     files: [
       ("base", `{"KAT":"cat","HROG":"log","HROG/EUBG":"logic","T":"it","-T":"the","TKO":"do"}`),
-      ("personal", `{"TKAO":"do"}`),
+      ("personal", `{"TKAO":"do","EUT":"it"}`),
       ("case", `{"TKO":"Ms. Doe"}`),
     ],
     scenario,
@@ -81,5 +81,33 @@ test "write offers outlines for a phrase, and leaves out what the case dictionar
     expect ask(`{"op":"write","text":"do","limit":0}`).contains("bad_request")
     expect ask(`{"op":"write","text":"` + "it ".repeat(199) + `it"}`).contains("T/".repeat(199))
     expect ask(`{"op":"write","text":"` + "it ".repeat(200) + `it"}`).contains("too many words")
+  })
+}
+
+test "check shows what an entry would swallow, and changes nothing" {
+  with_server(() => {
+    expect ask(`{"op":"check","outline":"KAT/RHOG","text":"catalog","limit":1}`)
+      == `{"ok":true,"outline":"KAT/HROG","capture_count":2,`
+        + `"captures":[{"outline":"KAT/HROG","before":"cat log","after":"catalog"}]}`
+    expect ask(`{"op":"write","text":"cat log"}`) == `{"ok":true,"outlines":["KAT/HROG"]}`
+  })
+}
+
+test "check offers another way to write what would be swallowed" {
+  with_server(() => {
+    expect ask(`{"op":"check","outline":"T","text":"time"}`)
+      == `{"ok":true,"outline":"T","capture_count":1,`
+        + `"captures":[{"outline":"T","before":"it","after":"time","instead":"EUT"}],`
+        + `"replaces":{"text":"it","dictionary":"base"}}`
+  })
+}
+
+test "check says when a higher dictionary would hide the entry" {
+  with_server(() => {
+    expect ask(`{"op":"check","outline":"TKO","text":"dough"}`)
+      == `{"ok":true,"outline":"TKO","capture_count":0,"captures":[],`
+        + `"hidden_by":{"text":"Ms. Doe","dictionary":"case"}}`
+    expect ask(`{"op":"check","outline":"TKO","text":"dough","dictionary":"case"}`)
+      .contains("replaces")
   })
 }

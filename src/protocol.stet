@@ -1,7 +1,8 @@
 // The wire format. A request is one JSON object in one datagram, and so is its reply.
 import json { Json }
+import ./check { Capture, Proposal }
 import ./dictionary { Layer }
-import ./stack { Stack }
+import ./stack { Entry, Stack }
 import ./stroke { parse_outline, spell }
 import ./suggest { suggest }
 import ./translate { Translation, translate }
@@ -16,13 +17,30 @@ type Phrase = Text where it.count(" ") < max_phrase_words, "has too many words"
 // How many results a reply may list.
 type Limit = Int where 1 <= it <= 500
 
-type Request = normalize(OutlineQuery) | translate(OutlineQuery) | write(PhraseQuery)
+type Request =
+  | normalize(OutlineQuery)
+  | translate(OutlineQuery)
+  | write(PhraseQuery)
+  | check(ProposalQuery)
+
 Request is Json { tag = :member("op") }
 
 data OutlineQuery { id: Int?, outline: Text }
 data PhraseQuery { id: Int?, text: Phrase, limit: Limit = 10 }
 
+data ProposalQuery {
+  id: Int?,
+  outline: Text,
+  text: Text,
+  dictionary: Layer = :personal,
+  limit: Limit = 10,
+}
+
 data PieceReply is Json { outline: Text, text: Text, dictionary: Layer? }
+data EntryReply is Json { text: Text, dictionary: Layer }
+
+// `instead` is the easiest way that would be left to write the captured words.
+data CaptureReply is Json { outline: Text, before: Text, after: Text, instead: Text? }
 
 pub type ErrorCode = bad_request | bad_stroke
 
@@ -60,6 +78,7 @@ fn answer(stack: Stack, request: Request, take reply: json.Writer) -> json.Write
     :normalize(query) => reply.put("outline", spell(parse_outline(query.outline)))
     :translate(query) => answer_translate(stack, query, reply)
     :write(query) => answer_write(stack, query, reply)
+    :check(query) => answer_check(stack, query, reply)
   }
 }
 
@@ -75,6 +94,43 @@ fn answer_translate(stack: Stack, query: OutlineQuery, take reply: json.Writer) 
 
 fn answer_write(stack: Stack, query: PhraseQuery, take reply: json.Writer) -> json.Writer {
   reply.put("outlines", suggest(stack, query.text, query.limit).map(outline => spell(outline)))
+}
+
+fn answer_check(stack: Stack, query: ProposalQuery, take reply: json.Writer) -> json.Writer {
+  proposal = Proposal {
+    layer: query.dictionary,
+    outline: parse_outline(query.outline),
+    text: query.text,
+  }
+
+  captures = proposal.captures(stack)
+  changed = proposal.added_to(stack)
+  report = reply
+    .put("outline", spell(proposal.outline))
+    .put("capture_count", captures.size)
+    .put(
+      "captures",
+      captures.first_items(query.limit).map(capture => capture_reply(changed, capture)),
+    )
+
+  match proposal.standing(stack) {
+    :new => report
+    :replaces(entry) => report.put("replaces", entry_reply(entry))
+    :hidden_by(entry) => report.put("hidden_by", entry_reply(entry))
+  }
+}
+
+fn entry_reply(entry: Entry) -> EntryReply {
+  EntryReply { text: entry.text, dictionary: entry.layer }
+}
+
+fn capture_reply(changed: Stack, capture: Capture) -> CaptureReply {
+  CaptureReply {
+    outline: spell(capture.outline),
+    before: capture.before.text,
+    after: capture.after.text,
+    instead: suggest(changed, capture.before.text, 1).first().map(outline => spell(outline)),
+  }
 }
 
 fn pieces_of(translation: Translation) -> List<PieceReply> {

@@ -50,7 +50,7 @@ pub fn BadStroke.message(self) -> Text { "can't read the stroke '{@written}': {@
 
 pub fn Stroke.has(self, key: Key) -> Bool { ((@bits >> Int(key)) & 1) == 1 }
 
-pub fn Stroke.key_count(self) -> Int { @bits.count_ones() }
+fn Stroke.key_count(self) -> Int { @bits.count_ones() }
 
 fn Stroke.with_key(self, key: Key) -> Stroke {
   claim every other: Key { result.has(other) == (other == key or @has(other)) }
@@ -186,3 +186,8 @@ pub fn Stroke.spelling(self) -> Text {
 }
 
 pub fn spell(outline: [Stroke]) -> Text { outline.map(stroke => stroke.spelling()).join("/") }
+
+// Fewer strokes are easier, and then fewer keys. The outline itself settles a tie.
+pub fn effort(outline: [Stroke]) -> (Int, Int, [Stroke]) {
+  (outline.size, outline.sum(stroke => stroke.key_count()), outline)
+}

@@ -4,7 +4,7 @@
 // KAT/HROG can be "catalog" and not "cat log". So outlines are built from the end of the phrase,
 // and an entry goes in front of one only if it's the longest match there.
 import ./stack { Stack }
-import ./stroke { Outline, Stroke }
+import ./stroke { Outline, Stroke, effort }
 import ./translate { is_readable, meaning, translate }
 
 pub spec fn writes(stack: Stack, outline: [Stroke], phrase: [u8]) -> Bool {
@@ -89,9 +89,4 @@ fn shortlist(stack: Stack, ways: [Outline], limit: Size) -> List<Outline> {
   }
 
   kept
-}
-
-// Fewer strokes are easier, and then fewer keys. The outline itself settles a tie.
-fn effort(outline: [Stroke]) -> (Int, Int, [Stroke]) {
-  (outline.size, outline.sum(stroke => stroke.key_count()), outline)
 }

@@ -1,0 +1,54 @@
+import ./helpers { stack_of }
+import ./stroke { parse_outline }
+
+fn propose(written: Str, text: Str, layer: Layer = :personal) -> Proposal {
+  Proposal { layer, outline: parse_outline(written), text }
+}
+
+fn Proposal.warnings(self, stack: Stack) -> List<Text> {
+  @captures(stack).map(capture => "{capture.before.text} > {capture.after.text}")
+}
+
+test "an entry swallows whole words, and the beginnings of longer ones" {
+  stack = stack_of(`{"KAT":"cat","HROG":"log","HROG/EUBG":"logic"}`)
+  proposal = propose("KAT/HROG", "catalog")
+  expect proposal.standing(stack) == :new
+  expect proposal.warnings(stack) == ["cat log > catalog", "cat logic > catalog EUBG"]
+}
+
+test "there's no warning for what she can't write, or for a longer entry that still wins" {
+  proposal = propose("KAT/HROG", "catalog")
+  expect proposal.warnings(stack_of(`{"HROG":"log","HROG/EUBG":"logic"}`)).is_empty()
+  stack = stack_of(`{"KAT":"cat","HROG/-S":"logs","KAT/HROG/-S":"catalogs"}`)
+  expect proposal.warnings(stack).is_empty()
+}
+
+test "an entry replaces one in its own or a lower dictionary, and is hidden by a higher one" {
+  stack = stack_of(`{}`, personal: `{"TKO":"do"}`)
+  existing = Entry { layer: :personal, text: "do" }
+  winner = propose("TKO", "Doe", each(Layer.case, Layer.personal))
+  expect winner.standing(stack) == :replaces(existing)
+  expect winner.warnings(stack) == ["do > Doe"]
+
+  loser = propose("TKO", "Doe", :base)
+  expect loser.standing(stack) == :hidden_by(existing)
+  expect loser.warnings(stack).is_empty()
+}
+
+test "an entry that's cut in two is reported even if its own words survive" {
+  stack = stack_of(
+    `{"KAT":"cat","HROG":"log","PWAOBG":"book","KAEUS":"case",`
+      + `"HROG/PWAOBG":"log book","PWAOBG/KAEUS":"bookcase"}`
+  )
+  proposal = propose("KAT/HROG", "cat log")
+  expect proposal.warnings(stack) == ["cat log book > cat log book"]
+
+  longer = parse_outline("KAT/HROG/PWAOBG/KAEUS")
+  expect translate(stack, longer).text == "cat log book case"
+  expect translate(proposal.added_to(stack), longer).text == "cat log bookcase"
+}
+
+test "her own words are listed before the base dictionary's" {
+  stack = stack_of(`{"KAT":"cat","HROG/-S":"logs"}`, case: `{"HROG/APB":"Logan"}`)
+  expect propose("KAT/HROG", "x").warnings(stack) == ["cat Logan > x APB", "cat logs > x -S"]
+}
