@@ -1,0 +1,162 @@
+// Compares the searches with slow, plain ones, on random dictionaries. There are only three strokes
+// and two words, so entries often hide and overlap each other.
+import random
+import ./check { Proposal }
+import ./dictionary { Dictionary, Layer }
+import ./stack { Stack }
+import ./stroke { Outline, Stroke }
+import ./suggest { suggest }
+import ./translate { translate }
+
+// Each has more keys than the one before.
+const strokes: List<Stroke> = [Stroke { bits: 2 }, Stroke { bits: 6 }, Stroke { bits: 14 }]
+const texts: List<Text> = ["a", "a", "b", "b", "a b", "b a", "a a", ""]
+const highest_first: List<Layer> = [:case, :personal, :base]
+
+data Row { layer: Layer, outline: Outline, text: Text }
+
+fn random_row(edit rng: random.Rng) -> Row {
+  var outline = Outline()
+  for _ in 0..[1, 1, 2, 2, 3][rng.below(5)] { outline.push(strokes[rng.below(3)]) }
+
+  Row { layer: highest_first[rng.below(3)], outline, text: texts[rng.below(texts.size)] }
+}
+
+fn with_row(rows: [Row], row: Row) -> List<Row> {
+  rows.filter(other => other.layer != row.layer or other.outline != row.outline) + [row]
+}
+
+fn random_rows(edit rng: random.Rng) -> List<Row> {
+  var rows = List<Row>()
+  for _ in 0..rng.below(20) { rows = with_row(rows, random_row(edit rng)) }
+
+  rows
+}
+
+fn stack_from(rows: [Row]) -> Stack {
+  var stack = Stack()
+  for layer in highest_first {
+    var dictionary = Dictionary(layer)
+    for row in rows.filter(row => row.layer == layer) { dictionary.add(row.outline, row.text) }
+    stack.add(dictionary)
+  }
+
+  stack
+}
+
+// Five strokes are enough for one entry to begin on the last stroke of another.
+fn every_outline() -> List<Outline> {
+  var outlines: List<Outline> = [[]]
+  for size in 0..5 {
+    for shorter in outlines.filter(outline => outline.size == size) {
+      for stroke in strokes { outlines.push(shorter + [stroke]) }
+    }
+  }
+
+  outlines[1..]
+}
+
+// Returns the entries that the strokes are read as, or none if a stroke is left over.
+fn reading(rows: [Row], outline: [Stroke]) -> List<Row>? {
+  if outline.is_empty() { return [] }
+  for size in reverse 1..=outline.size {
+    for layer in highest_first {
+      for row in rows {
+        if row.layer == layer and row.outline == outline[..size] {
+          rest = try reading(rows, outline[size..])
+          return [row] + rest
+        }
+      }
+    }
+  }
+
+  none
+}
+
+fn text_of(rows: [Row], outline: [Stroke]) -> Text? {
+  (try reading(rows, outline)).map(row => row.text).join(" ")
+}
+
+// Returns every way to put entries end to end for the phrase, whether or not it reads back.
+fn attempts(rows: [Row], phrase: Str) -> List<Outline> {
+  var found = List<Outline>()
+  for row in rows {
+    if row.text == phrase { found.push_unique(row.outline) }
+    rest = phrase.strip_prefix("{row.text} ") else continue
+    for ending in attempts(rows, rest) { found.push_unique(row.outline + ending) }
+  }
+
+  found
+}
+
+test "translation agrees with the model" (seed: u32) {
+  var rng = random.new(seed)
+  rows = random_rows(edit rng)
+  stack = stack_from(rows)
+  for outline in every_outline() {
+    translation = translate(stack, outline)
+    expect translation.is_complete == (reading(rows, outline) is not none)
+    used = reading(rows, outline) else continue
+    expect translation.text == text_of(rows, outline)
+    expect translation.pieces.filter_map(piece => Row {
+      layer: try piece.layer,
+      outline: piece.outline,
+      text: piece.text,
+    }) == used
+  }
+}
+
+test "the suggestions are the easiest of all the outlines that work" (seed: u32) {
+  var rng = random.new(seed)
+  rows = random_rows(edit rng)
+  stack = stack_from(rows)
+  for phrase in ["a", "a b", "a  b", "b a a", "a a a", "a b a b", "b b a a b"] {
+    working = attempts(rows, phrase)
+      .filter(outline => text_of(rows, outline) == phrase)
+      .sorted_by(
+        outline => (outline.size, outline.sum(stroke => stroke.bits.count_ones()), outline[..])
+      )
+    for limit in [1, 2, 500] {
+      expect suggest(stack, phrase, limit) == working.first_items(limit)
+    }
+  }
+}
+
+test "whatever a proposal would change contains one of its warnings" (seed: u32) {
+  var rng = random.new(seed)
+  rows = random_rows(edit rng)
+  row = random_row(edit rng)
+  changed = with_row(rows, row)
+  captures =
+    Proposal { layer: row.layer, outline: row.outline, text: row.text }.captures(stack_from(rows))
+  for outline in every_outline() {
+    used = reading(rows, outline) else continue
+    if text_of(changed, outline) == text_of(rows, outline) { continue }
+
+    // The warning has to be for a run of whole entries.
+    var runs = List<Outline>()
+    for from in 0..used.size {
+      for to in from..used.size {
+        runs.push(used[from..to + 1].flat_map(entry => entry.outline))
+      }
+    }
+
+    expect captures.any(capture => runs.has(capture.outline))
+  }
+}
+
+test "every warning is true" (seed: u32) {
+  var rng = random.new(seed)
+  rows = random_rows(edit rng)
+  row = random_row(edit rng)
+  changed = with_row(rows, row)
+  captures =
+    Proposal { layer: row.layer, outline: row.outline, text: row.text }.captures(stack_from(rows))
+  for capture in captures {
+    expect capture.before.text == text_of(rows, capture.outline)
+    expect capture.after == translate(stack_from(changed), capture.outline)
+    expect capture.after.pieces[0].outline == row.outline
+    expect capture.before.pieces[0].outline != row.outline
+      or capture.before.text != capture.after.text
+  }
+}
