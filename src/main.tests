@@ -1,4 +1,5 @@
 // These tests run the real main on a simulated network, disk and clock.
+import tasks
 import server/scenarios { checkpoint, run_command, send_sigterm, udp_connect_to, write_bytes }
 
 with scenarios
@@ -109,5 +110,25 @@ test "check says when a higher dictionary would hide the entry" {
         + `"hidden_by":{"text":"Ms. Doe","dictionary":"case"}}`
     expect ask(`{"op":"check","outline":"TKO","text":"dough","dictionary":"case"}`)
       .contains("replaces")
+  })
+}
+
+test "a reply that wouldn't fit in a datagram is refused, and never cut short" {
+  with_server(() => {
+    expect ask(`{"id":1,"op":"translate","outline":"` + "T/".repeat(2000) + `T"}`)
+      .starts_with(`{"id":1,"ok":false,"error":"too_large"`)
+    expect ask(`{"op":"translate","outline":"` + "x".repeat(65_470) + `"}`).contains("bad_stroke")
+  })
+}
+
+test "clients that ask at once each get their own reply" {
+  with_server(() => {
+    replies = simulate(only: [], () => tasks.map_index(3, id => {
+      ask(`{"op":"write","text":"cat","id":` + "{id}}", client: "client-{id}")
+    }))
+
+    for id, reply in replies {
+      expect reply == `{"id":` + "{id}" + `,"ok":true,"outlines":["KAT"]}`
+    }
   })
 }

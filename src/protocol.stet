@@ -10,6 +10,9 @@ import ./translate { Translation, translate }
 // The most that UDP carries over IPv4.
 pub const max_datagram_size = 65_507
 
+// An error's message may quote the request, so it's cut to this many bytes.
+const max_message_size = 500
+
 const max_phrase_words = 200
 
 type Phrase = Text where it.count(" ") < max_phrase_words, "has too many words"
@@ -42,7 +45,7 @@ data EntryReply is Json { text: Text, dictionary: Layer }
 // `instead` is the easiest way that would be left to write the captured words.
 data CaptureReply is Json { outline: Text, before: Text, after: Text, instead: Text? }
 
-pub type ErrorCode = bad_request | bad_stroke
+pub type ErrorCode = bad_request | bad_stroke | too_large | too_costly | internal
 
 // Returns false for a reply, and for other protocols' traffic. Two servers that answered each
 // other's errors would never stop.
@@ -60,7 +63,10 @@ fn begin_reply(datagram: [u8], is_ok: Bool) -> json.Writer {
 }
 
 pub fn refusal(datagram: [u8], code: ErrorCode, message: Str) -> Text {
-  begin_reply(datagram, false).text("error", code.name).text("message", message).finish()
+  begin_reply(datagram, false)
+    .text("error", code.name)
+    .text("message", message.first_bytes(max_message_size))
+    .finish()
 }
 
 pub fn reply_to(stack: Stack, datagram: [u8]) -> Text {
@@ -68,9 +74,12 @@ pub fn reply_to(stack: Stack, datagram: [u8]) -> Text {
     return refusal(datagram, :bad_request, "{e}")
   }
 
-  answer(stack, request, begin_reply(datagram, true)).finish() catch e {
-    refusal(datagram, :bad_stroke, e.message())
+  reply = answer(stack, request, begin_reply(datagram, true)).finish() catch e {
+    return refusal(datagram, :bad_stroke, e.message())
   }
+
+  if reply.size <= max_datagram_size { return reply }
+  refusal(datagram, :too_large, "the reply wouldn't fit in a datagram, so ask for less")
 }
 
 fn answer(stack: Stack, request: Request, take reply: json.Writer) -> json.Writer {

@@ -4,6 +4,11 @@ import tasks
 import ./protocol
 import ./stack { Stack }
 
+// A search that needs more than this is refused, so that it can't take the laptop's other work
+// down.
+const search_limits = tasks.Limits { cpu: :total(2s), memory: 256 << 20 }
+const max_searches = 8
+
 data Datagram { sender: net.Peer, bytes: List<u8> }
 
 fn next_datagram(socket: net.Socket) -> tasks.Next<Datagram> {
@@ -18,13 +23,26 @@ fn next_datagram(socket: net.Socket) -> tasks.Next<Datagram> {
 fn handle(socket: net.Socket, stack: Stack, request: Datagram) {
   if not protocol.deserves_reply(request.bytes) { return }
 
+  reply = tasks.isolated(
+    limits: search_limits,
+    () => protocol.reply_to(stack, request.bytes),
+  ) catch stop {
+    match stop.reason {
+      :cpu | :memory =>
+        protocol.refusal(request.bytes, :too_costly, "the search is too large, so ask for less")
+      :panic => protocol.refusal(request.bytes, :internal, "the server has a bug")
+      :canceled | :shutdown => return
+    }
+  }
+
   // No request changes anything, so a client whose reply is lost can just ask again.
-  _ = Udp.reply(socket, request.sender, protocol.reply_to(stack, request.bytes))
+  _ = Udp.reply(socket, request.sender, reply)
 }
 
 // Returns true if it was canceled, and false if the socket failed.
 pub fn serve(socket: net.Socket, stack: Stack) -> Bool {
   tasks.workers<Datagram>(
+    max_tasks: max_searches,
     limits: tasks.request_limits,
     () => next_datagram(socket),
     request => handle(socket, stack, request),
