@@ -1,4 +1,4 @@
-// Loads the active dictionaries from their files.
+// Loads the active dictionaries from their files, and again whenever those change.
 import io
 import settings
 import system
@@ -6,6 +6,15 @@ import ./dictionary { Layer }
 import ./stack { Stack }
 
 pub data Source { layer: Layer, path: Path }
+
+// A request takes the stack once, so a reload never changes the dictionaries partway through it.
+pub shared port Active = Loaded { current, replace }
+
+pub data Loaded { stack: Stack }
+
+fn Loaded.current(self) -> Stack { @stack }
+
+fn Loaded.replace(edit self, take stack: Stack) { @stack = stack }
 
 pub fn load(sources: [Source]) -> Stack {
   var stack = Stack()
@@ -22,4 +31,10 @@ pub fn load(sources: [Source]) -> Stack {
   }
 
   stack
+}
+
+// Runs until it's canceled. If any file is bad, that's logged and the old dictionaries stay active.
+pub fn follow_changes(sources: [Source]) {
+  paths = sources.map(source => source.path)
+  settings.on_reload(paths, 1s, _ => load(sources), stack => Active.replace(stack))
 }

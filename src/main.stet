@@ -7,7 +7,7 @@ import io
 import net
 import serving
 import tasks
-import ./files { Source }
+import ./files { Active, Loaded, Source }
 import ./server
 
 // Only this machine may ask. A case dictionary is confidential, and on an open network a forged
@@ -30,12 +30,19 @@ fn Options.sources(self) -> List<Source> {
 
 fn main() -> u8 {
   options = cli.read<Options>("steno") catch e { return cli.report(e) }
-  stack = files.load(options.sources()) catch e { return io.report(2, "steno: {e}") }
+  sources = options.sources()
+  stack = files.load(sources) catch e { return io.report(2, "steno: {e}") }
   _serving = serving.begin()
   socket = net.listen_udp(host, options.port) catch e { return io.report(1, "steno: {e}") }
   port = LocalPort.of_socket(socket) else panic("an open UDP socket has a port")
   Console.line("listening on 127.0.0.1:{port}")
-  was_told_to_stop =
-    tasks.cancel_when(() => server.serve(socket, stack), () => { _ = Signal.wait_for_term() })
-  if was_told_to_stop { 0 } else { io.report(1, "steno: the socket failed") }
+  with Active = Loaded { stack } {
+    was_told_to_stop =
+      tasks.cancel_when(() => server.serve(socket), () => reload_until_stopped(sources))
+    if was_told_to_stop { 0 } else { io.report(1, "steno: the socket failed") }
+  }
+}
+
+fn reload_until_stopped(sources: [Source]) {
+  tasks.cancel_when(() => files.follow_changes(sources), () => { _ = Signal.wait_for_term() })
 }

@@ -1,6 +1,8 @@
 // These tests run the real main on a simulated network, disk and clock.
 import tasks
-import server/scenarios { checkpoint, run_command, send_sigterm, udp_connect_to, write_bytes }
+import server/scenarios {
+  checkpoint, remove_file, run_command, send_sigterm, udp_connect_to, wait, write_bytes, write_file,
+}
 
 with scenarios
 
@@ -130,5 +132,33 @@ test "clients that ask at once each get their own reply" {
     for id, reply in replies {
       expect reply == `{"id":` + "{id}" + `,"ok":true,"outlines":["KAT"]}`
     }
+  })
+}
+
+test "an edited dictionary takes effect without a restart" {
+  with_server(() => {
+    wait(5s)
+    write_file("case", `{"TKAO":"Mr. Dao"}`)
+    wait(3s)
+    expect ask(`{"op":"write","text":"do"}`) == `{"ok":true,"outlines":["TKO"]}`
+  })
+}
+
+test "a broken or missing file leaves the old dictionaries active, until it's mended" {
+  with_server(() => {
+    wait(5s)
+    for broken in [`{"KAT":"Kat",`, `{"KAT":"Kat","CAT":"Cat"}`, ""] {
+      write_file("case", broken)
+      wait(5s)
+      expect ask(`{"op":"translate","outline":"TKO/KAT"}`).contains(`"text":"Ms. Doe cat"`)
+    }
+
+    remove_file("case")
+    wait(5s)
+    expect ask(`{"op":"translate","outline":"TKO/KAT"}`).contains(`"text":"Ms. Doe cat"`)
+
+    write_file("case", `{"KAT":"Kat"}`)
+    wait(3s)
+    expect ask(`{"op":"translate","outline":"TKO/KAT"}`).contains(`"text":"do Kat"`)
   })
 }

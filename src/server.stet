@@ -1,8 +1,8 @@
 // Receives datagrams, and sends each one's reply.
 import net
 import tasks
+import ./files { Active }
 import ./protocol
-import ./stack { Stack }
 
 // A search that needs more than this is refused, so that it can't take the laptop's other work
 // down.
@@ -20,9 +20,10 @@ fn next_datagram(socket: net.Socket) -> tasks.Next<Datagram> {
   }
 }
 
-fn handle(socket: net.Socket, stack: Stack, request: Datagram) {
+fn handle(socket: net.Socket, request: Datagram) {
   if not protocol.deserves_reply(request.bytes) { return }
 
+  stack = Active.current()
   reply = tasks.isolated(
     limits: search_limits,
     () => protocol.reply_to(stack, request.bytes),
@@ -40,12 +41,12 @@ fn handle(socket: net.Socket, stack: Stack, request: Datagram) {
 }
 
 // Returns true if it was canceled, and false if the socket failed.
-pub fn serve(socket: net.Socket, stack: Stack) -> Bool {
+pub fn serve(socket: net.Socket) -> Bool {
   tasks.workers<Datagram>(
     max_tasks: max_searches,
     limits: tasks.request_limits,
     () => next_datagram(socket),
-    request => handle(socket, stack, request),
+    request => handle(socket, request),
   )
   tasks.is_canceled()
 }
