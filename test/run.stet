@@ -1,0 +1,108 @@
+// Runs the built server on a real socket, with a dictionary of a professional's size and the
+// largest requests. It starts in an empty folder, with the program in PROGRAM and a port in PORT.
+import exec
+import io
+import json
+import net
+import settings
+import tasks
+import unix
+
+const word_count = 4096
+const entry_count = 250_000
+
+// Spells a different stroke for each number below `word_count`.
+fn stroke(number: Int) -> Text {
+  var written = ""
+  for bit, letter in "TKPWHRFRPBLG".bytes {
+    if bit == 6 { written.push('A') }
+    if ((number >> bit) & 1) == 1 { written.push(letter) }
+  }
+
+  written
+}
+
+// Has a word for each stroke, and an entry for many of their pairs.
+fn base_dictionary() -> Text {
+  var entries = Map<Text, Text>()
+  for n in 0..word_count { entries[stroke(n)] = "w{n}" }
+  for n in word_count..entry_count {
+    entries["{stroke(n / word_count)}/{stroke(n % word_count)}"] = "pair{n}"
+  }
+
+  json.encode(entries)
+}
+
+// Has 12 ways to write "common", and an absurd number for "costly".
+fn personal_dictionary() -> Text {
+  var entries = Map<Text, Text>()
+  for n in 0..12 { entries["{stroke(n)}Z"] = "common" }
+  for n in 0..word_count { entries["#{stroke(n)}"] = "costly" }
+  json.encode(entries)
+}
+
+fn expect_reply(socket: net.Socket, take request: json.Writer, part: Str) {
+  var bytes = List<u8>()
+  if Udp.write(socket, request.finish()) is not :sent { panic("couldn't send a request") }
+  if tasks.limit_waits(30s, () => Udp.receive(socket, edit bytes, 65_507)) is not :ok(_, _) {
+    panic("no reply")
+  }
+
+  if not bytes.contains(part) {
+    Log.line("expected {part} in {bytes.utf8_lossy()}")
+    panic("a wrong reply")
+  }
+}
+
+fn translate(outline: Str) -> json.Writer {
+  json.object().text("op", "translate").text("outline", outline)
+}
+
+fn write(text: Str, limit: Int = 10) -> json.Writer {
+  json.object().text("op", "write").text("text", text).put("limit", limit)
+}
+
+fn check(outline: Str) -> json.Writer {
+  json.object().text("op", "check").text("outline", outline).text("text", "new").put("limit", 500)
+}
+
+fn main() {
+  program = Env.get("PROGRAM") else panic("PROGRAM isn't set")
+  port = settings.port("PORT") else panic("PORT isn't set")
+  io.save("base.json", base_dictionary())
+  io.save("personal.json", personal_dictionary())
+  command = exec.any_program(program, [
+    "--port",
+    "{port}",
+    "--base",
+    "base.json",
+    "--personal",
+    "personal.json",
+  ])
+  :started(server) = exec.start(command, exec.Start { output: :pipe, error: :inherit })
+    else panic("the server didn't start")
+  if Exec.stream(server, :output)?.next() is none { panic("the server didn't start") }
+  :ok(socket) = Udp.connect("127.0.0.1", port) else panic("no socket")
+
+  expect_reply(socket, translate("TA/A"), `"text":"pair4096"`)
+  expect_reply(socket, write("w1 w0"), `"outlines":[]`)
+  expect_reply(socket, check("A/TA"), `"capture_count":4097,`)
+
+  // The largest requests.
+  expect_reply(socket, translate("A/".repeat(1000) + "A"), `"complete":true`)
+  expect_reply(socket, translate("A/".repeat(32_700) + "A"), "too_large")
+  expect_reply(socket, write("common ".repeat(199) + "common"), "AZ/".repeat(199))
+  expect_reply(socket, write("costly ".repeat(199) + "costly", limit: 500), "too_costly")
+  expect_reply(socket, check("A/".repeat(32_700) + "TA"), "too_costly")
+
+  // It has survived those, and notices a new file.
+  io.save("personal.json", `{"TA/A":"mine"}`)
+  _ = tasks.sleep(3s)
+  expect_reply(socket, translate("TA/A"), `"text":"mine"`)
+
+  // On Windows, :term is a kill.
+  stopped = exec.stop(server, :term, 10s)
+  if stopped is not :exited(0) and Process.system() is not :windows {
+    panic("the server didn't stop cleanly")
+  }
+}
