@@ -1,5 +1,6 @@
 // Loads the active dictionaries from their files, and again whenever those change.
 import io
+import serving
 import settings
 import system
 import ./dictionary { Layer }
@@ -20,7 +21,9 @@ pub fn load(sources: [Source]) -> Stack {
   var stack = Stack()
   for source in sources {
     contents = io.read(source.path)
-    loaded = dictionary.parse(source.layer, contents) catch e {
+
+    // A large file takes a while, and during a reload requests are still waiting for answers.
+    loaded = serving.yielding(() => dictionary.parse(source.layer, contents)) catch e {
       fail settings.invalid(
         "dictionary",
         "{source.path.display()}: {system.unquoted_line(e.reason)}",

@@ -1,4 +1,5 @@
 // Receives datagrams, and sends each one's reply.
+import cores
 import net
 import tasks
 import ./files { Active }
@@ -20,21 +21,24 @@ fn next_datagram(socket: net.Socket) -> tasks.Next<Datagram> {
   }
 }
 
-fn handle(socket: net.Socket, request: Datagram) {
-  if not protocol.deserves_reply(request.bytes) { return }
-
+// Works on another thread, so that a slow search doesn't hold up the lookups behind it. Returns
+// none if the server is stopping.
+fn reply_within_limits(request: [u8]) -> Text? {
   stack = Active.current()
-  reply = tasks.isolated(
-    limits: search_limits,
-    () => protocol.reply_to(stack, request.bytes),
-  ) catch stop {
+  tasks.isolated(limits: search_limits, () => {
+    cores.compute(() => protocol.reply_to(stack, request))
+  }) catch stop {
     match stop.reason {
-      :cpu | :memory =>
-        protocol.refusal(request.bytes, :too_costly, "the search is too large, so ask for less")
-      :panic => protocol.refusal(request.bytes, :internal, "the server has a bug")
-      :canceled | :shutdown => return
+      :cpu | :memory => protocol.refusal(request, :too_costly, "the search is too large")
+      :panic => protocol.refusal(request, :internal, "the server has a bug")
+      :canceled | :shutdown => none
     }
   }
+}
+
+fn handle(socket: net.Socket, request: Datagram) {
+  if not protocol.deserves_reply(request.bytes) { return }
+  reply = reply_within_limits(request.bytes) else return
 
   // No request changes anything, so a client whose reply is lost can just ask again.
   _ = Udp.reply(socket, request.sender, reply)

@@ -41,17 +41,34 @@ fn personal_dictionary() -> Text {
   json.encode(entries)
 }
 
-fn expect_reply(socket: net.Socket, take request: json.Writer, part: Str) {
-  var bytes = List<u8>()
+fn send(socket: net.Socket, take request: json.Writer) {
   if Udp.write(socket, request.finish()) is not :sent { panic("couldn't send a request") }
-  if tasks.limit_waits(30s, () => Udp.receive(socket, edit bytes, 65_507)) is not :ok(_, _) {
-    panic("no reply")
-  }
+}
 
-  if not bytes.contains(part) {
-    Log.line("expected {part} in {bytes.utf8_lossy()}")
+fn receive(socket: net.Socket) -> Text {
+  var bytes = List<u8>()
+  outcome = tasks.limit_waits(30s, () => Udp.receive(socket, edit bytes, 65_507))
+  if outcome is not :ok(_, _) { panic("no reply") }
+  bytes.utf8_lossy()
+}
+
+fn expect_reply(socket: net.Socket, take request: json.Writer, part: Str) {
+  send(socket, request)
+  reply = receive(socket)
+  if not reply.contains(part) {
+    Log.line("expected {part} in {reply}")
     panic("a wrong reply")
   }
+}
+
+fn expect_reply_soon(socket: net.Socket, request: json.Writer, part: Str) {
+  for _ in 0..300 {
+    send(socket, request)
+    if receive(socket).contains(part) { return }
+    _ = tasks.sleep(100ms)
+  }
+
+  panic("the reply never changed")
 }
 
 fn translate(outline: Str) -> json.Writer {
@@ -92,13 +109,16 @@ fn main() {
   expect_reply(socket, translate("A/".repeat(1000) + "A"), `"complete":true`)
   expect_reply(socket, translate("A/".repeat(32_700) + "A"), "too_large")
   expect_reply(socket, write("common ".repeat(199) + "common"), "AZ/".repeat(199))
-  expect_reply(socket, write("costly ".repeat(199) + "costly", limit: 500), "too_costly")
   expect_reply(socket, check("A/".repeat(32_700) + "TA"), "too_costly")
+
+  // A lookup doesn't wait for a slow search that was sent before it.
+  send(socket, write("costly ".repeat(199) + "costly", limit: 500))
+  expect_reply(socket, translate("A"), `"text":"w0"`)
+  if not receive(socket).contains("too_costly") { panic("the slow search wasn't stopped") }
 
   // It has survived those, and notices a new file.
   io.save("personal.json", `{"TA/A":"mine"}`)
-  _ = tasks.sleep(3s)
-  expect_reply(socket, translate("TA/A"), `"text":"mine"`)
+  expect_reply_soon(socket, translate("TA/A"), `"text":"mine"`)
 
   // On Windows, :term is a kill.
   stopped = exec.stop(server, :term, 10s)
