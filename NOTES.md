@@ -17,3 +17,19 @@
 4. My strokes are read from the left, by the longest entry that fits, and none is lost.
 5. If a proposed entry would change anything that I can write today, I'm warned.
 6. A broken dictionary file never replaces a working one, and is never half loaded.
+
+## Other rules
+- In a stroke with no vowel or hyphen, the asterisk divides the hands. With no asterisk either, it
+  has to be left-hand keys in steno order (`ST`), or have no S, T, P or R (`FG` is `-FG`).
+- A key on the wrong side (`TAK`), between vowels (`AKE`), repeated or in lower case is refused.
+- A digit is its key with the number bar. Replies spell it with `#` and the letter.
+- Text is compared byte for byte, so capitals and extra spaces count.
+- Two spellings of one outline in a file have to have the same text, or the file is bad.
+- A bad or missing file at startup ends the server with exit code 2. Later it's logged, and all
+  three dictionaries stay as they were until it's mended. SIGHUP reloads at once.
+- A capture is the shortest sequence that shows the clash, and never has an untranslated stroke
+  before the change. An entry whose text would be replaced is a capture too.
+- An entry that a proposal would cut in two is a capture even if its words come out the same, since
+  its leftover strokes can join the next word. Those are listed last. Otherwise the fewest strokes
+  come first, then sequences with a case or personal entry, then the fewest keys.
+- A datagram that doesn't begin as a JSON object, or that has an `ok` member, gets no reply.

@@ -1,0 +1,10 @@
+{
+  "-T": "the",
+  "T": "it",
+  "TKO": "do",
+  "TKAO": "do",
+  "KAT": "cat",
+  "HROG": "log",
+  "HROG/EUBG": "logic",
+  "EUBG": "ick"
+}

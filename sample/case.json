@@ -1,0 +1,3 @@
+{
+  "TKO": "Ms. Doe"
+}

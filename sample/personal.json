@@ -1,0 +1,3 @@
+{
+  "KA*T": "cat"
+}
