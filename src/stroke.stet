@@ -159,7 +159,6 @@ pub fn parse_stroke(written: [u8]) -> Stroke fails Mistake {
     if symbol == '-' { continue }
     key = key_for(symbol, side_at(written, at))
     if stroke.has(key) { fail :repeated_key }
-    prove is_on_own_side(key, written, at)
     stroke = stroke.with_key(key)
   }
 

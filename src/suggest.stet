@@ -18,6 +18,7 @@ pub fn suggest(stack: Stack, phrase: [u8], limit: Size) -> List<Outline> {
   // By the position of a word, the ways to write the phrase from there to its end.
   var ways_from = List.filled(phrase.size + 1, List<Outline>())
   for start in reverse 0..phrase.size + 1 {
+    // Each way found so far reads back as its part of the phrase, so none needs testing later.
     invariant are_ways_to_write(stack, phrase, ways_from)
 
     if start == 0 or phrase[start - 1] == ' ' {

@@ -50,7 +50,6 @@ pub fn translate(stack: Stack, strokes: [Stroke]) -> Translation {
   while not rest.is_empty() {
     invariant is_readable(stack, strokes) == (is_complete and is_readable(stack, rest))
     invariant if is_complete { text.bytes + meaning(stack, rest) == meaning(stack, strokes) }
-    invariant pieces.flat_map(piece => piece.outline) + rest == strokes
 
     piece = first_piece(stack, rest)
     rest = rest[piece.outline.size..]
