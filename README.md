@@ -71,8 +71,9 @@ Proved, for any dictionaries:
   rests on a hidden entry (src/stack.stet).
 - A complete translation is the texts of the longest matches, from the left. No translation loses,
   repeats or moves a stroke (src/translate.stet).
-- A letter written after a vowel or a hyphen is never read as a left-hand key, nor one written
-  before as a right-hand key (src/stroke.stet). Strokes with neither are only tested.
+- A stroke gets a left-hand key only if that's written before every vowel and hyphen, and a
+  right-hand key only if it's written after them (src/stroke.stet). Which hand is meant in a stroke
+  with neither, and that no written key is dropped, are only tested.
 - A proposal is called hidden exactly when a higher dictionary has its outline (src/check.stet).
 
 Only tested:

@@ -63,7 +63,7 @@ fn expect_reply(socket: net.Socket, take request: json.Writer, part: Str) {
 
 fn expect_reply_soon(socket: net.Socket, request: json.Writer, part: Str) {
   for _ in 0..300 {
-    send(socket, request)
+    send(socket, copy request)
     if receive(socket).contains(part) { return }
     _ = tasks.sleep(100ms)
   }
