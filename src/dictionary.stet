@@ -44,9 +44,17 @@ pub fn Dictionary.has_ending(self, strokes: [Stroke]) -> Bool { @endings.has(str
 
 pub data BadDictionary { reason: Text }
 
+// An error's own text puts `*` in place of the entry's outline, and `*` is a stroke too.
+fn bad_json(source: [u8], error: json.Error) -> BadDictionary {
+  message = error.public_message()
+  offset = error.offset else return BadDictionary { reason: message }
+  line = source.first_items(offset).count(byte => byte == '\n') + 1
+  BadDictionary { reason: "{message}, on line {line}" }
+}
+
 // One bad entry fails the whole file, since skipping it could uncover an entry that it should hide.
 pub fn parse(layer: Layer, source: [u8]) -> Dictionary fails BadDictionary {
-  entries = json.decode<Map<Text, Text>>(source) catch e { fail BadDictionary { reason: "{e}" } }
+  entries = json.decode<Map<Text, Text>>(source) catch e { fail bad_json(source, e) }
 
   var dictionary = Dictionary(layer)
   for written, text in entries {

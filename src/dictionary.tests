@@ -12,9 +12,34 @@ test "two spellings of an outline have to agree" {
   }
 }
 
-test "a file with any fault is refused" {
-  source = each("", "[]", `{"KAT":"cat"`, `{"KAT":1}`, `{"":"x"}`, `{"KAT":"cat","KAT":"Kat"}`)
-  expect parse(:base, source) fails BadDictionary { .. }
+fn complaint(source: [u8]) -> Text? {
+  _ = parse(:base, source) catch e { return e.reason }
+  none
+}
+
+test complaint {
+  ""                          => "must be JSON, but is empty, on line 1"
+  "[]"                        => "must be an object, on line 1"
+  `{"KAT":"cat"`              => "must be JSON, but ends too soon, on line 1"
+  `{"":"x"}`                  => "in '', can't read the stroke '': it has no keys"
+  `{"KAT":1}`                 => `"KAT": must be a string, on line 1`
+  `{"KAT":"cat","KAT":"Kat"}` => `"KAT": appears twice, on line 1`
+  `{"T":"a","T":"b"}`         => `"T": appears twice, on line 1`
+  `{"T":"a","T":"a"}`         => `"T": appears twice, on line 1`
+  `{"T":1}`                   => `"T": must be a string, on line 1`
+  `{"*":"a","KAT/-T":null}`   => `"KAT/-T": is null, on line 1`
+  `{"T":"a","*":["b"]}`       => `"*": must be a string, on line 1`
+}
+
+test "a complaint has the entry's line" {
+  (entry, expected) = each(
+    (`"T":"b"`, `"T": appears twice, on line 3`),
+    (`"S":1`, `"S": must be a string, on line 3`),
+    (`"":1`, "must be a string, on line 3"),
+  )
+  byte_order_mark = [u8(0xef), 0xbb, 0xbf].first_items(each(0, 3))
+  lines = ["\{", `"T":"a",`, entry, "}"].join(each("\n", "\r\n"))
+  expect complaint(concat([byte_order_mark, lines])) == expected
 }
 
 test "a bad stroke is reported with its entry" {

@@ -76,6 +76,18 @@ test "it doesn't start with a missing or broken dictionary" {
   })
 }
 
+test "a bad file's entry is named at startup" {
+  (contents, complaint) = each(
+    (`{"T":"a","T":"b"}`, `"case": "T": appears twice`),
+    (`{"T":1}`, `"case": "T": must be a string`),
+  )
+  scenarios.run(main, autostart: false, files: [("base", `{}`), ("case", contents)], () => {
+    result = run_command("--port 8090 --base base --case case")
+    expect result.exit_code == 2
+    expect result.stderr.contains(complaint)
+  })
+}
+
 test "write offers outlines for a phrase, and leaves out what the case dictionary hides" {
   with_server(() => {
     expect ask(`{"op":"write","text":"do the logic"}`)
@@ -160,5 +172,15 @@ test "a broken or missing file leaves the old dictionaries active, until it's me
     write_file("case", `{"KAT":"Kat"}`)
     wait(3s)
     expect ask(`{"op":"translate","outline":"TKO/KAT"}`).contains(`"text":"do Kat"`)
+  })
+}
+
+test "a bad file's entry is named in the log of a reload" {
+  with_server(() => {
+    wait(5s)
+    since = checkpoint()
+    write_file("case", `{"T":"a","T":"b"}`)
+    wait(5s)
+    expect since.was_logged(`"case": "T": appears twice`)
   })
 }
