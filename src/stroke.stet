@@ -1,4 +1,5 @@
 // The steno keyboard, and how strokes and outlines are read and written.
+part notation
 
 pub type Hand = left | right
 
@@ -64,8 +65,23 @@ fn is_vowel_or_hyphen(symbol: u8) -> Bool { symbol is 'A' | 'O' | 'E' | 'U' | '5
 
 // Whether these are all left-hand keys, in steno order. By custom, such a stroke needs no hyphen.
 fn is_left_hand_in_order(written: [u8]) -> Bool {
+  claim result == rises_on_left(written)
+
   var rest = written
-  for key in Key.all {
+  for place, key in Key.all {
+    spec done = written.size - rest.size
+
+    invariant 0 <= done and rest == written[done..] and rises_on_left(written[..done])
+    invariant every i in 0..done { place_on_left(written[i]) is some(passed) and passed < place }
+    invariant if rises_on_left(written) and done < written.size {
+      place_on_left(written[done]) is some(next) and next >= place
+    }
+
+    prove Int(key) == place
+    prove every s: u8 {
+      (key.hand != :right and key.is_written_as(s)) == (place_on_left(s) == place)
+    }
+
     if key.hand != :right and rest.first() is some(symbol) and key.is_written_as(symbol) {
       rest = rest[1..]
     }
@@ -83,6 +99,9 @@ fn side_at(written: [u8], at: Size) -> Side {
 
   claim if written[..at].any(is_vowel_or_hyphen) { result is :middle | :right }
   claim if written[at + 1..].any(is_vowel_or_hyphen) { result is :left | :middle }
+  claim every key: Key {
+    stands_for(written, at, key) == fits(key, written[at], result)
+  }
 
   before = written[..at]
   after = written[at + 1..]
@@ -104,10 +123,17 @@ table may_be_written(hand: Hand?, side: Side) -> Bool {
   _            | _        => false
 }
 
+spec fn fits(key: Key, symbol: u8, side: Side) -> Bool {
+  key.is_written_as(symbol)
+    and may_be_written(key.hand, side)
+    and not (side == :unknown and symbol is 'S' | 'T' | 'P' | 'R')
+}
+
 // Returns the key that a letter or a digit stands for on this side of a stroke.
 fn key_for(symbol: u8, side: Side) -> Key fails Mistake {
-  claim if succeeds {
-    result.is_written_as(symbol) and may_be_written(result.hand, side)
+  claim if succeeds { fits(result, symbol, side) }
+  claim every key: Key {
+    if fits(key, symbol, side) { succeeds and result == key }
   }
 
   // Where the side isn't known, a letter is accepted only if no other key has it.
@@ -125,18 +151,11 @@ fn key_for(symbol: u8, side: Side) -> Key fails Mistake {
   fail :wrong_hand
 }
 
-// Whether the key is written at this position, with no vowel or hyphen between it and its own end
-// of the stroke.
-spec fn is_on_own_side(key: Key, written: [u8], at: Int) -> Bool {
-  0 <= at < written.size and key.is_written_as(written[at]) and match key.hand {
-    some(:left) => not written[..at].any(is_vowel_or_hyphen)
-    some(:right) => not written[at + 1..].any(is_vowel_or_hyphen)
-    none => true
-  }
-}
-
 // Reads a stroke whose keys may be in any order on each side. It never guesses at a hand.
 pub fn parse_stroke(written: [u8]) -> Stroke fails Mistake {
+  claim succeeds == is_stroke(written)
+  claim if succeeds { spells(written, result) }
+
   // A key is only pressed if it's written on its own hand's side. A digit adds the number bar.
   claim if succeeds {
     every key: Key {
@@ -155,6 +174,10 @@ pub fn parse_stroke(written: [u8]) -> Stroke fails Mistake {
         any i in 0..at { is_on_own_side(pressed, written, i) }
       }
     }
+
+    invariant every pressed: Key { stroke.has(pressed) == is_among_first(written, at, pressed) }
+    invariant every i in 0..at { written[i] == '-' or is_new_key(written, i) }
+    invariant (stroke.bits == 0) == every i in 0..at { written[i] == '-' }
 
     if symbol == '-' { continue }
     key = key_for(symbol, side_at(written, at))
