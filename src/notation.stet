@@ -70,6 +70,11 @@ pub spec fn spells(written: [u8], stroke: Stroke) -> Bool {
   }
 }
 
+pub spec fn spells_outline(written: [u8], outline: [Stroke]) -> Bool {
+  parts = written.parts('/')
+  parts.size == outline.size and every i, stroke in outline { spells(parts[i], stroke) }
+}
+
 // Whether the key is written at this position, with no vowel or hyphen between it and its own end
 // of the stroke.
 spec fn is_on_own_side(key: Key, written: [u8], at: Int) -> Bool {
@@ -84,4 +89,19 @@ pub proof fn no_character_means_two_keys(written: [u8], at: Int, key: Key, other
   require stands_for(written, at, key), stands_for(written, at, other)
 
   claim key == other
+}
+
+// However an outline is written, by her or by the server, it's read as that outline and no other.
+pub proof fn outline_reads_back(written: Str, outline: [Stroke]) {
+  require spells_outline(written, outline)
+
+  claim parse_outline(written) == outline
+
+  prove every i, stroke in outline {
+    every other: Stroke {
+      if spells(written.parts('/')[i], other) { other == stroke }
+    }
+  } by {
+    same_keys(stroke, other)
+  }
 }

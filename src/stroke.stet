@@ -1,5 +1,5 @@
 // The steno keyboard, and how strokes and outlines are read and written.
-part notation
+part notation, proofs/stroke
 
 pub type Hand = left | right
 
@@ -32,7 +32,7 @@ pub table Key | letter: u8 | digit: u8? | hand: Hand? {
 }
 
 // The keys that are pressed together, with a bit for each. They have no order.
-pub data Stroke { bits: u32 }
+pub data Stroke { bits: u32 } where 0 < bits < 1 << 23
 pub Stroke is Ordered
 
 pub type Outline = List<Stroke>
@@ -49,14 +49,17 @@ pub data BadStroke { written: Text, mistake: Mistake }
 
 pub fn BadStroke.message(self) -> Text { "can't read the stroke '{@written}': {@mistake.advice}" }
 
-pub fn Stroke.has(self, key: Key) -> Bool { ((@bits >> Int(key)) & 1) == 1 }
+pub fn Stroke.has(self, key: Key) -> Bool { key.is_in(@bits) }
 
 fn Stroke.key_count(self) -> Int { @bits.count_ones() }
 
-fn Stroke.with_key(self, key: Key) -> Stroke {
-  claim every other: Key { result.has(other) == (other == key or @has(other)) }
+fn Key.is_in(self, bits: u32) -> Bool { ((bits >> Int(self)) & 1) == 1 }
 
-  Stroke { bits: @bits | (u32(1) << Int(key)) }
+fn Key.added_to(self, bits: u32) -> u32 {
+  claim every other: Key { other.is_in(result) == (other == self or other.is_in(bits)) }
+  claim if bits < 1 << 23 { 0 < result < 1 << 23 }
+
+  bits | (u32(1) << Int(self))
 }
 
 fn Key.is_written_as(self, symbol: u8) -> Bool { @letter == symbol or @digit == symbol }
@@ -167,47 +170,82 @@ pub fn parse_stroke(written: [u8]) -> Stroke fails Mistake {
 
   if written.count(symbol => symbol == '-') > 1 { fail :repeated_key }
 
-  var stroke = Stroke { bits: 0 }
+  var bits: u32 = 0
   for at, symbol in written {
     invariant every pressed: Key {
-      if stroke.has(pressed) {
+      if pressed.is_in(bits) {
         any i in 0..at { is_on_own_side(pressed, written, i) }
       }
     }
 
-    invariant every pressed: Key { stroke.has(pressed) == is_among_first(written, at, pressed) }
+    invariant every pressed: Key { pressed.is_in(bits) == is_among_first(written, at, pressed) }
     invariant every i in 0..at { written[i] == '-' or is_new_key(written, i) }
-    invariant (stroke.bits == 0) == every i in 0..at { written[i] == '-' }
+    invariant (bits == 0) == every i in 0..at { written[i] == '-' }
 
     if symbol == '-' { continue }
     key = key_for(symbol, side_at(written, at))
-    if stroke.has(key) { fail :repeated_key }
-    stroke = stroke.with_key(key)
+    if key.is_in(bits) { fail :repeated_key }
+    bits = key.added_to(bits)
   }
 
-  if stroke.bits == 0 { fail :no_keys }
-  if written.any(symbol => symbol.is_digit()) { stroke.with_key(:number_bar) } else { stroke }
+  if bits == 0 { fail :no_keys }
+  if written.any(symbol => symbol.is_digit()) { bits = Key.number_bar.added_to(bits) }
+  Stroke { bits }
 }
 
 pub fn parse_outline(written: Str) -> Outline fails BadStroke {
+  claim succeeds == every part in written.parts('/') { is_stroke(part) }
+  claim if succeeds { spells_outline(written, result) }
+
   written.split('/')
     .map(part => parse_stroke(part) catch mistake { fail BadStroke { written: part, mistake } })
 }
 
 // Writes the keys in steno order, with a hyphen if nothing else shows where the right hand begins.
 pub fn Stroke.spelling(self) -> Text {
+  claim spells(result, self)
+
   var written = "", is_divided = false
-  for key in Key.all {
+  spec var keys = List<Key>()
+  for place, key in Key.all {
+    invariant is_laid_out(written, keys)
+    invariant every i in 0..keys.size { Int(keys[i]) < place and @has(keys[i]) }
+    invariant every earlier: Key {
+      if Int(earlier) < place and @has(earlier) {
+        any i in 0..keys.size { keys[i] == earlier and written[i] != '-' }
+      }
+    }
+
+    invariant if is_divided {
+      any i in 0..written.size { divides(written[i]) }
+    }
+
+    invariant if not is_divided {
+      every i in 0..keys.size { keys[i].hand != :right }
+    }
+
+    prove Int(key) == place
     if not @has(key) { continue }
-    if key.hand == :right and not is_divided { written.push('-') }
+    if key.hand == :right and not is_divided {
+      written.push('-')
+      spec keys = keys + [key]
+    }
+
+    prove is_laid_out(written, keys)
     is_divided = key.hand != :left and key != :number_bar
     written.push(key.letter)
+    spec keys = keys + [key]
   }
 
+  proof layout_spells(written, keys, self)
   written
 }
 
-pub fn spell(outline: [Stroke]) -> Text { outline.map(stroke => stroke.spelling()).join("/") }
+pub fn spell(outline: [Stroke]) -> Text {
+  claim if not outline.is_empty() { spells_outline(result, outline) }
+
+  outline.map(stroke => stroke.spelling()).join("/")
+}
 
 // Fewer strokes are easier, and then fewer keys. The outline itself settles a tie.
 pub fn effort(outline: [Stroke]) -> (Int, Int, [Stroke]) {
