@@ -6,10 +6,11 @@ import ./dictionary { Dictionary, Layer }
 import ./stack { Stack }
 import ./stroke { Outline, Stroke }
 import ./suggest { suggest }
-import ./translate { translate }
+import ./translate { Piece, translate }
 
 // Each has more keys than the one before.
 const strokes: List<Stroke> = [Stroke { bits: 2 }, Stroke { bits: 6 }, Stroke { bits: 14 }]
+const spellings: List<Text> = ["S", "ST", "STK"]
 const texts: List<Text> = ["a", "a", "b", "b", "a b", "b a", "a a", ""]
 const highest_first: List<Layer> = [:case, :personal, :base]
 
@@ -73,6 +74,28 @@ fn reading(rows: [Row], outline: [Stroke]) -> List<Row>? {
   none
 }
 
+// Like `reading`, but keeps a stroke that begins no entry as steno, and carries on.
+fn pieces_of(rows: [Row], outline: [Stroke]) -> List<Piece> {
+  if outline.is_empty() { return [] }
+  best = rows
+    .filter(row => row.outline == outline.first_items(row.outline.size))
+    .min_by(row => (-row.outline.size, row.layer != :case, row.layer != :personal))
+  first = match best {
+    some(row) => Piece { outline: row.outline, text: row.text, layer: row.layer }
+    none => Piece { outline: outline[..1], text: steno(outline[..1]), layer: none }
+  }
+
+  [first] + pieces_of(rows, outline[first.outline.size..])
+}
+
+fn steno(outline: [Stroke]) -> Text {
+  outline.map(stroke => spellings[strokes.find(stroke) else panic("not a model stroke")]).join("/")
+}
+
+fn transcript(rows: [Row], outline: [Stroke]) -> Text {
+  pieces_of(rows, outline).map(piece => piece.text).join(" ")
+}
+
 fn text_of(rows: [Row], outline: [Stroke]) -> Text? {
   (try reading(rows, outline)).map(row => row.text).join(" ")
 }
@@ -96,6 +119,8 @@ test "translation agrees with the model" (seed: u32) {
   for outline in every_outline() {
     translation = translate(stack, outline)
     expect translation.is_complete == (reading(rows, outline) is not none)
+    expect translation.pieces == pieces_of(rows, outline)
+    expect translation.text == transcript(rows, outline)
     used = reading(rows, outline) else continue
     expect translation.text == text_of(rows, outline)
     expect translation.pieces.filter_map(piece => Row {

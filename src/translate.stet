@@ -1,7 +1,7 @@
 // From strokes to text.
 import ./dictionary { Layer }
 import ./stack { Stack }
-import ./stroke { Outline, Stroke }
+import ./stroke { Outline, Stroke, spells }
 
 // The strokes that one entry took. A stroke that begins no entry has no layer, and its text is its
 // own spelling.
@@ -29,8 +29,28 @@ pub spec fn meaning(stack: Stack, strokes: [Stroke]) -> [u8] {
   entry.text.bytes + [' '] + meaning(stack, strokes[size..])
 }
 
+// Whether the piece is the visible entry for the longest match at this position, or else the one
+// stroke there, in steno.
+pub spec fn is_piece_at(stack: Stack, strokes: [Stroke], at: Int, piece: Piece) -> Bool {
+  if not (0 <= at < strokes.size) { return false }
+  rest = strokes[at..]
+  size = stack.longest_match(rest)
+  if size == 0 {
+    piece.layer is none and piece.outline == rest[..1] and spells(piece.text, rest[0])
+  } else {
+    piece.outline == rest[..size]
+      and stack.lookup(rest[..size]) is some(entry)
+      and piece.layer == entry.layer
+      and piece.text == entry.text
+  }
+}
+
+pub spec fn stroke_count(pieces: [Piece]) -> Int { pieces.sum(piece => piece.outline.size) }
+
 fn first_piece(stack: Stack, strokes: [Stroke]) -> Piece {
   require not strokes.is_empty()
+
+  claim is_piece_at(stack, strokes, 0, result)
 
   outline = strokes[..max(stack.longest_match(strokes), 1)]
   match stack.lookup(outline) {
@@ -46,10 +66,25 @@ pub fn translate(stack: Stack, strokes: [Stroke]) -> Translation {
   // No stroke is lost, repeated or moved.
   claim result.pieces.flat_map(piece => piece.outline) == strokes
 
+  // These hold even if some strokes have no entry.
+  claim result.text == result.pieces.map(piece => piece.text).join(" ")
+  claim result.is_complete == result.pieces.all(piece => piece.layer is not none)
+  claim every i, piece in result.pieces {
+    is_piece_at(stack, strokes, stroke_count(result.pieces[..i]), piece)
+  }
+
   var text = "", is_complete = true, pieces = List<Piece>(), rest = strokes
   while not rest.is_empty() {
     invariant is_readable(stack, strokes) == (is_complete and is_readable(stack, rest))
     invariant if is_complete { text.bytes + meaning(stack, rest) == meaning(stack, strokes) }
+    invariant 0 <= stroke_count(pieces) <= strokes.size and rest == strokes[stroke_count(pieces)..]
+    invariant is_complete == pieces.all(done => done.layer is not none)
+    invariant text.bytes
+      == pieces.map(done => done.text).join(" ")
+        + if pieces.is_empty() or rest.is_empty() { "" } else { " " }
+    invariant every i, done in pieces {
+      is_piece_at(stack, strokes, stroke_count(pieces[..i]), done)
+    }
 
     piece = first_piece(stack, rest)
     rest = rest[piece.outline.size..]

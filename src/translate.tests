@@ -19,3 +19,10 @@ test "a stroke with no entry is kept as steno, and the rest is still read" {
   expect not translation.is_complete
   expect translation.pieces.map(piece => piece.layer) == [none, :base]
 }
+
+test "strokes with no entry are spaced like words, and spelled in steno order" {
+  stack = stack_of(`{"T":"it","KAT/HROG":"catalog"}`)
+  expect text_of(stack, "-T") == "-T"
+  expect text_of(stack, "T/RHOG/9/T") == "it HROG #-T it"
+  expect text_of(stack, "KAT/KAT/HROG/KAT") == "KAT catalog KAT"
+}
