@@ -1,12 +1,16 @@
 // One dictionary, and its file format: a JSON object from outlines to texts, as Plover writes it.
 import json
-import ./stroke { Outline, Stroke, parse_outline, spell }
+import ./stroke { Outline, Stroke, parse_outline, spell, spells_outline }
 
 // From the highest priority to the lowest.
 pub type Layer = case | personal | base
 pub Layer is json.Json
 
-pub fn Layer.is_above(self, other: Layer) -> Bool { Int(self) < Int(other) }
+pub fn Layer.is_above(self, other: Layer) -> Bool {
+  claim result == (self != other and (self == :case or other == :base))
+
+  Int(self) < Int(other)
+}
 
 pub type Dictionary {
   pub readonly layer: Layer,
@@ -42,6 +46,21 @@ pub fn Dictionary.outlines_starting_with(self, strokes: [Stroke]) -> List<Outlin
 // Whether a longer outline ends with these strokes.
 pub fn Dictionary.has_ending(self, strokes: [Stroke]) -> Bool { @endings.has(strokes) }
 
+// Whether it has each of a file's entries, and nothing else.
+pub spec fn Dictionary.holds_exactly(self, entries: Map<Text, Text>) -> Bool {
+  (every written, text in entries { @holds(written, text) }) and @holds_only(entries)
+}
+
+spec fn Dictionary.holds(self, written: [u8], text: [u8]) -> Bool {
+  any outline, held in @texts { spells_outline(written, outline) and held == text }
+}
+
+spec fn Dictionary.holds_only(self, entries: Map<Text, Text>) -> Bool {
+  every outline, held in @texts {
+    any written, text in entries { spells_outline(written, outline) and held == text }
+  }
+}
+
 pub data BadDictionary { reason: Text }
 
 // An error's own text puts `*` in place of the entry's outline, and `*` is a stroke too.
@@ -54,10 +73,19 @@ fn bad_json(source: [u8], error: json.Error) -> BadDictionary {
 
 // One bad entry fails the whole file, since skipping it could uncover an entry that it should hide.
 pub fn parse(layer: Layer, source: [u8]) -> Dictionary fails BadDictionary {
+  claim if succeeds {
+    result.layer == layer and result.holds_exactly(json.decode<Map<Text, Text>>(source))
+  }
+
   entries = json.decode<Map<Text, Text>>(source) catch e { fail bad_json(source, e) }
 
   var dictionary = Dictionary(layer)
   for written, text in entries {
+    invariant dictionary.layer == layer and dictionary.holds_only(entries)
+    invariant every done, its_text in entries {
+      _rest.has(done) or dictionary.holds(done, its_text)
+    }
+
     outline = parse_outline(written) catch e {
       fail BadDictionary { reason: "in '{written}', {e.message()}" }
     }

@@ -18,6 +18,14 @@ fn Loaded.current(self) -> Stack { @stack }
 fn Loaded.replace(edit self, take stack: Stack) { @stack = stack }
 
 pub fn load(sources: [Source]) -> Stack {
+  // No file is skipped, so one that's bad or missing fails the whole load.
+  claim if succeeds { io.read never failed and dictionary.parse never failed }
+  claim if succeeds {
+    result.dictionaries.size == sources.size and every source in sources {
+      result.dictionaries.any(loaded => loaded.layer == source.layer)
+    }
+  }
+
   var stack = Stack()
   for source in sources {
     contents = io.read(source.path)

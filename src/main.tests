@@ -1,7 +1,9 @@
 // These tests run the real main on a simulated network, disk and clock.
+import json
 import tasks
 import server/scenarios {
-  checkpoint, remove_file, run_command, send_sigterm, udp_connect_to, wait, write_bytes, write_file,
+  checkpoint, reload_config, remove_file, run_command, send_sigterm, udp_connect_to, wait,
+  write_bytes, write_file,
 }
 
 with scenarios
@@ -182,5 +184,64 @@ test "a bad file's entry is named in the log of a reload" {
     write_file("case", `{"T":"a","T":"b"}`)
     wait(5s)
     expect since.was_logged(`"case": "T": appears twice`)
+  })
+}
+
+// Each file gives one stroke a new text, so a translation shows which edits are active.
+const edits: List<(Text, Text)> = [
+  ("base", `{"-T":"new base"}`),
+  ("personal", `{"EUT":"new personal"}`),
+  ("case", `{"TKO":"new case"}`),
+]
+
+const before_edits = "the it Ms. Doe"
+const after_edits = "new base new personal new case"
+
+fn text_from_each_file(client: Str = "client") -> Text {
+  json.parse(ask(`{"op":"translate","outline":"-T/EUT/TKO"}`, client)).at("text").text()
+}
+
+test "while any file is bad, edits to the others wait too" {
+  (bad_file, mended) = edits[each(0..3)]
+  is_missing = each(false, true)
+  with_server(() => {
+    wait(5s)
+    if is_missing { remove_file(bad_file) } else { write_file(bad_file, `{"-T":"x","TS":"y"}`) }
+    for (file, contents) in edits {
+      if file != bad_file { write_file(file, contents) }
+    }
+
+    wait(5s)
+    expect text_from_each_file() == before_edits
+
+    write_file(bad_file, mended)
+    wait(3s)
+    expect text_from_each_file() == after_edits
+  })
+}
+
+test "SIGHUP reloads at once, unless a file is bad" {
+  with_server(() => {
+    wait(5s)
+    reload_config([("case", `{"TKO":1}`)])
+    expect text_from_each_file() == before_edits
+    reload_config([("case", `{"TKO":"Dr. Doe"}`)])
+    expect text_from_each_file() == "the it Dr. Doe"
+  })
+}
+
+test "clients that ask during a reload see all of it or none" {
+  with_server(() => {
+    wait(5s)
+    (texts, _) = simulate(
+      only: [],
+      () => tasks.all(
+        () => tasks.map_index(3, id => text_from_each_file("client-{id}")),
+        () => reload_config(edits.map(((file, contents)) => (file[..], contents.bytes))),
+      ),
+    )
+    expect texts.all(text => text == before_edits or text == after_edits)
+    wait(3s)
+    expect text_from_each_file() == after_edits
   })
 }
