@@ -1,8 +1,10 @@
 // What a proposed entry would do to the things that can be written today.
+part proofs/check
+
 import ./dictionary { Dictionary, Layer }
 import ./stack { Entry, Stack }
 import ./stroke { Outline, Stroke, effort }
-import ./translate { Translation, translate }
+import ./translate { Piece, Translation, is_readable, last_match, meaning, translate }
 
 pub data Proposal { layer: Layer, outline: Outline, text: Text } where not outline.is_empty()
 
@@ -12,8 +14,28 @@ pub type Standing = new | replaces(Entry) | hidden_by(Entry)
 // A sequence of words that the proposal would swallow, in whole or in part.
 pub data Capture { outline: Outline, before: Translation, after: Translation }
 
+pub spec fn Proposal.is_hidden(self, stack: Stack) -> Bool {
+  any dictionary in stack.dictionaries {
+    dictionary.layer.is_above(@layer) and dictionary.texts.has(@outline)
+  }
+}
+
+// Whether `changed` has this entry, unless it's hidden, and is otherwise the same as `stack`.
+pub spec fn Proposal.turns(self, stack: Stack, changed: Stack) -> Bool {
+  every outline: Outline {
+    changed.has(outline) == (outline == @outline or stack.has(outline))
+      and if outline == @outline and not @is_hidden(stack) {
+        changed.lookup(outline) == Entry { layer: @layer, text: @text }
+      } else {
+        changed.lookup(outline) == stack.lookup(outline)
+      }
+  }
+}
+
 // Returns the dictionaries as they would be with this entry.
 pub fn Proposal.added_to(self, stack: Stack) -> Stack {
+  claim @turns(stack, result)
+
   var addition = Dictionary(@layer), changed = stack
   addition.add(@outline, @text)
   changed.add(addition)
@@ -21,23 +43,61 @@ pub fn Proposal.added_to(self, stack: Stack) -> Stack {
 }
 
 pub fn Proposal.standing(self, stack: Stack) -> Standing {
-  claim (result is :hidden_by(_)) == any dictionary in stack.dictionaries {
-    dictionary.layer.is_above(@layer) and dictionary.texts.has(@outline)
+  claim (result is :hidden_by(_)) == @is_hidden(stack)
+  claim match result {
+    :new => not stack.has(@outline)
+    :replaces(entry) | :hidden_by(entry) => stack.is_visible(@outline, entry)
   }
 
   entry = stack.lookup(@outline) else return :new
   if entry.layer.is_above(@layer) { :hidden_by(entry) } else { :replaces(entry) }
 }
 
+// Whether she can write these strokes today, and the proposal would either give them another text
+// or end inside their last entry.
+pub spec fn Proposal.clashes_with(self, stack: Stack, strokes: [Stroke]) -> Bool {
+  is_readable(stack, strokes)
+    and not @is_hidden(stack)
+    and if strokes == @outline {
+      meaning(stack, strokes) != @text.bytes
+    } else {
+      @outline.is_prefix_of(strokes)
+        and 0 < strokes.size - last_match(stack, strokes).size < @outline.size
+    }
+}
+
 // Returns every capture, the most familiar first.
 pub fn Proposal.captures(self, stack: Stack) -> List<Capture> {
+  // Every warning is true.
+  claim every capture in result {
+    @clashes_with(stack, capture.outline)
+      and capture.before == translate(stack, capture.outline)
+      and capture.after == translate(@added_to(stack), capture.outline)
+      and capture.after.pieces.first() == Piece { outline: @outline, text: @text, layer: @layer }
+  }
+
   changed = @added_to(stack)
   var captures = List<Capture>()
   for outline in overlapping_sequences(stack, @outline) {
+    invariant every found in captures {
+      @clashes_with(stack, found.outline)
+        and found.before == translate(stack, found.outline)
+        and found.after == translate(changed, found.outline)
+        and found.after.pieces.first() == Piece { outline: @outline, text: @text, layer: @layer }
+    }
+
     capture = Capture {
       outline,
       before: translate(stack, outline),
       after: translate(changed, outline),
+    }
+
+    prove @outline.is_prefix_of(outline)
+    proof proposal_alone(self, stack, changed)
+    proof cut_entry_loses(self, stack, changed, outline)
+    prove @swallows(capture) == @clashes_with(stack, outline)
+    prove if @clashes_with(stack, outline) {
+      capture.after.pieces.first() == Piece { outline: @outline, text: @text, layer: @layer }
     }
 
     if @swallows(capture) { captures.push(capture) }
@@ -49,6 +109,8 @@ pub fn Proposal.captures(self, stack: Stack) -> List<Capture> {
 
 // Returns the outline, and each way to continue it by finishing an entry that begins inside it.
 fn overlapping_sequences(stack: Stack, outline: [Stroke]) -> Set<Outline> {
+  claim every sequence in result { outline.is_prefix_of(sequence) }
+
   var sequences = Set<Outline>()
   sequences.add(outline)
   for split in 1..outline.size {

@@ -29,6 +29,17 @@ pub spec fn meaning(stack: Stack, strokes: [Stroke]) -> [u8] {
   entry.text.bytes + [' '] + meaning(stack, strokes[size..])
 }
 
+// The strokes of the last of those matches.
+pub spec fn last_match(stack: Stack, strokes: [Stroke]) -> [Stroke] {
+  decreases strokes.size
+
+  claim result.size <= strokes.size and result == strokes[strokes.size - result.size..]
+  claim if is_readable(stack, strokes) and not strokes.is_empty() { stack.has(result) }
+
+  size = stack.longest_match(strokes)
+  if size == 0 or size == strokes.size { strokes } else { last_match(stack, strokes[size..]) }
+}
+
 // Whether the piece is the visible entry for the longest match at this position, or else the one
 // stroke there, in steno.
 pub spec fn is_piece_at(stack: Stack, strokes: [Stroke], at: Int, piece: Piece) -> Bool {
@@ -62,6 +73,9 @@ fn first_piece(stack: Stack, strokes: [Stroke]) -> Piece {
 pub fn translate(stack: Stack, strokes: [Stroke]) -> Translation {
   claim result.is_complete == is_readable(stack, strokes)
   claim if result.is_complete { result.text.bytes == meaning(stack, strokes) }
+  claim if result.is_complete and not strokes.is_empty() {
+    result.pieces.last() is some(last) and last.outline == last_match(stack, strokes)
+  }
 
   // No stroke is lost, repeated or moved.
   claim result.pieces.flat_map(piece => piece.outline) == strokes
@@ -84,6 +98,14 @@ pub fn translate(stack: Stack, strokes: [Stroke]) -> Translation {
         + if pieces.is_empty() or rest.is_empty() { "" } else { " " }
     invariant every i, done in pieces {
       is_piece_at(stack, strokes, stroke_count(pieces[..i]), done)
+    }
+
+    invariant if is_complete and not rest.is_empty() {
+      last_match(stack, rest) == last_match(stack, strokes)
+    }
+
+    invariant if is_complete and rest.is_empty() and pieces.last() is some(last) {
+      last.outline == last_match(stack, strokes)
     }
 
     piece = first_piece(stack, rest)
