@@ -4,7 +4,7 @@ part proofs/check
 import ./dictionary { Dictionary, Layer }
 import ./stack { Entry, Stack }
 import ./stroke { Outline, Stroke, effort }
-import ./translate { Piece, Translation, is_readable, last_match, meaning, translate }
+import ./translate { Piece, Translation, is_boundary, is_readable, last_match, meaning, translate }
 
 pub data Proposal { layer: Layer, outline: Outline, text: Text } where not outline.is_empty()
 
@@ -76,9 +76,27 @@ pub fn Proposal.captures(self, stack: Stack) -> List<Capture> {
       and capture.after.pieces.first() == Piece { outline: @outline, text: @text, layer: @layer }
   }
 
+  // None is left out.
+  claim every strokes: Outline {
+    if @clashes_with(stack, strokes) { result.any(capture => capture.outline == strokes) }
+  }
+
   changed = @added_to(stack)
+  candidates = overlapping_sequences(stack, @outline)
+  prove every strokes: Outline {
+    if @clashes_with(stack, strokes) { candidates.has(strokes) }
+  } by {
+    clash_overlaps(self, stack, strokes, candidates)
+  }
+
   var captures = List<Capture>()
-  for outline in overlapping_sequences(stack, @outline) {
+  for outline in candidates {
+    invariant every strokes in candidates {
+      if not _rest.has(strokes) and @clashes_with(stack, strokes) {
+        captures.any(found => found.outline == strokes)
+      }
+    }
+
     invariant every found in captures {
       @clashes_with(stack, found.outline)
         and found.before == translate(stack, found.outline)
@@ -107,15 +125,56 @@ pub fn Proposal.captures(self, stack: Stack) -> List<Capture> {
   captures
 }
 
+// Whether a run of whole entries in the strokes is one of the captures.
+pub spec fn is_warned_of(stack: Stack, strokes: [Stroke], captures: [Capture]) -> Bool {
+  any end in 0..=strokes.size {
+    any start in 0..end {
+      is_boundary(stack, strokes, start)
+        and is_boundary(stack, strokes, end)
+        and captures.any(capture => capture.outline == strokes[start..end])
+    }
+  }
+}
+
+// Whatever she can write today, however long, either keeps its text or contains a capture.
+pub proof fn no_change_goes_unwarned(proposal: Proposal, stack: Stack, strokes: [Stroke]) {
+  spec before = translate(stack, strokes)
+  spec after = translate(proposal.added_to(stack), strokes)
+  claim if before.is_complete and not (after.is_complete and after.text == before.text) {
+    is_warned_of(stack, strokes, proposal.captures(stack))
+  }
+
+  change_contains_clash(
+    proposal,
+    stack,
+    proposal.added_to(stack),
+    strokes,
+    proposal.captures(stack),
+  )
+}
+
 // Returns the outline, and each way to continue it by finishing an entry that begins inside it.
 fn overlapping_sequences(stack: Stack, outline: [Stroke]) -> Set<Outline> {
   claim every sequence in result { outline.is_prefix_of(sequence) }
+  claim has_overlaps_before(result, stack, outline, outline.size)
 
   var sequences = Set<Outline>()
   sequences.add(outline)
   for split in 1..outline.size {
-    for dictionary in stack.dictionaries {
-      for last in dictionary.outlines_starting_with(outline[split..]) {
+    invariant has_overlaps_before(sequences, stack, outline, split)
+
+    for at, dictionary in stack.dictionaries {
+      invariant has_overlaps_before(sequences, stack, outline, split)
+      invariant every done in stack.dictionaries[..at] {
+        has_overlaps_at(sequences, done, outline, split)
+      }
+
+      spec earlier = sequences
+      lasts = dictionary.outlines_starting_with(outline[split..])
+      for i, last in lasts {
+        invariant every sequence in earlier { sequences.has(sequence) }
+        invariant every done in lasts[..i] { sequences.has(outline[..split] + done) }
+
         sequences.add(outline[..split] + last)
       }
     }

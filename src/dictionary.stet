@@ -21,6 +21,9 @@ pub type Dictionary {
   endings: Set<Outline> = Set(),
 }
   claim every outline, _ in @texts { 1 <= outline.size <= @max_strokes }
+  claim every outline, _ in @texts {
+    @by_first_stroke.get(outline[0]) is some(outlines) and outlines.has(outline)
+  }
 
 pub fn Dictionary.new(layer: Layer) -> Dictionary { Dictionary { layer } }
 
@@ -38,6 +41,11 @@ pub fn Dictionary.outlines_for(self, text: [u8]) -> [Outline] { @by_text.get(tex
 
 pub fn Dictionary.outlines_starting_with(self, strokes: [Stroke]) -> List<Outline> {
   require not strokes.is_empty()
+
+  claim every outline in result { strokes.is_prefix_of(outline) }
+  claim every outline, _ in @texts {
+    if strokes.is_prefix_of(outline) { result.has(outline) }
+  }
 
   outlines = @by_first_stroke.get(strokes[0]) else return []
   outlines.filter(outline => outline.first_items(strokes.size) == strokes)

@@ -27,7 +27,7 @@ pub fn Stack.has(self, outline: [Stroke]) -> Bool {
 // Returns the entry for exactly this outline.
 pub fn Stack.lookup(self, outline: [Stroke]) -> Entry? {
   claim (result is not none) == @has(outline)
-  claim if result is some(entry) { @is_visible(outline, entry) }
+  claim if result is some(entry) { @is_visible(outline, entry) and not outline.is_empty() }
 
   highest = try @dictionaries.first_where(dictionary => dictionary.texts.has(outline))
   Entry { layer: highest.layer, text: highest.texts[outline] }

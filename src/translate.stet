@@ -40,6 +40,16 @@ pub spec fn last_match(stack: Stack, strokes: [Stroke]) -> [Stroke] {
   if size == 0 or size == strokes.size { strokes } else { last_match(stack, strokes[size..]) }
 }
 
+// Whether this position is at the start of the strokes, or at the end of one of those matches.
+pub spec fn is_boundary(stack: Stack, strokes: [Stroke], at: Int) -> Bool {
+  decreases strokes.size
+
+  claim if result { 0 <= at <= strokes.size }
+
+  size = stack.longest_match(strokes)
+  at == 0 or (0 < size <= at and is_boundary(stack, strokes[size..], at - size))
+}
+
 // Whether the piece is the visible entry for the longest match at this position, or else the one
 // stroke there, in steno.
 pub spec fn is_piece_at(stack: Stack, strokes: [Stroke], at: Int, piece: Piece) -> Bool {

@@ -1,4 +1,4 @@
-// Why the warnings about a proposal are true.
+// Why the warnings about a proposal are true, and why none is missed.
 part of check
 
 proof fn proposal_alone(proposal: Proposal, stack: Stack, changed: Stack) {
@@ -27,4 +27,189 @@ proof fn cut_entry_loses(proposal: Proposal, stack: Stack, changed: Stack, strok
 
   prove strokes[..proposal.outline.size] == proposal.outline
   prove changed.has(proposal.outline)
+}
+
+// Whether there's a sequence for each of the dictionary's entries that can begin at `split`.
+spec fn has_overlaps_at(
+  sequences: Set<Outline>,
+  dictionary: Dictionary,
+  outline: [Stroke],
+  split: Int,
+) -> Bool {
+  0 <= split <= outline.size and every last, _ in dictionary.texts {
+    if outline[split..].is_prefix_of(last) { sequences.has(outline[..split] + last) }
+  }
+}
+
+spec fn has_overlaps_before(
+  sequences: Set<Outline>,
+  stack: Stack,
+  outline: [Stroke],
+  end: Int,
+) -> Bool {
+  sequences.has(outline) and every split in 1..end {
+    every dictionary in stack.dictionaries {
+      has_overlaps_at(sequences, dictionary, outline, split)
+    }
+  }
+}
+
+proof fn clash_overlaps(
+  proposal: Proposal,
+  stack: Stack,
+  strokes: [Stroke],
+  sequences: Set<Outline>,
+) {
+  require has_overlaps_before(sequences, stack, proposal.outline, proposal.outline.size)
+  require proposal.clashes_with(stack, strokes)
+
+  claim sequences.has(strokes)
+
+  if strokes != proposal.outline {
+    last = last_match(stack, strokes)
+    split = strokes.size - last.size
+    prove strokes == proposal.outline[..split] + last
+    prove proposal.outline[split..].is_prefix_of(last)
+    prove stack.has(last)
+  }
+}
+
+// The first boundary at or after this position.
+spec fn next_boundary(stack: Stack, strokes: [Stroke], at: Int) -> Int {
+  decreases strokes.size
+
+  claim stack.longest_match(strokes) <= result <= strokes.size
+
+  size = stack.longest_match(strokes)
+  if size == 0 or at <= size {
+    size
+  } else {
+    size + next_boundary(stack, strokes[size..], at - size)
+  }
+}
+
+proof fn cut_keeps_first_match(stack: Stack, strokes: [Stroke], end: Int) {
+  require stack.longest_match(strokes) <= end <= strokes.size
+
+  claim stack.longest_match(strokes[..end]) == stack.longest_match(strokes)
+
+  prove every size in 0..=end { strokes[..end][..size] == strokes[..size] }
+}
+
+// The strokes on each side of a boundary are read alone just as they were together.
+proof fn cut_at_boundary(stack: Stack, strokes: [Stroke], at: Int, end: Int) {
+  require is_readable(stack, strokes),
+    0 < at <= strokes.size,
+    end == next_boundary(stack, strokes, at)
+  decreases strokes.size
+
+  claim at <= end and is_boundary(stack, strokes, end)
+  claim is_readable(stack, strokes[..end]) and is_readable(stack, strokes[end..])
+  claim end - last_match(stack, strokes[..end]).size < at
+  claim if end < strokes.size {
+    meaning(stack, strokes)
+      == meaning(stack, strokes[..end]) + [' '] + meaning(stack, strokes[end..])
+  }
+
+  size = stack.longest_match(strokes)
+  cut_keeps_first_match(stack, strokes, end)
+  prove strokes[..end][..size] == strokes[..size]
+  prove strokes[..end][size..] == strokes[size..][..end - size]
+  prove strokes[end..] == strokes[size..][end - size..]
+  if size < at {
+    cut_at_boundary(stack, strokes[size..], at - size, end - size)
+  }
+}
+
+proof fn boundaries_add(stack: Stack, strokes: [Stroke], first: Int, second: Int) {
+  require is_boundary(stack, strokes, first), is_boundary(stack, strokes[first..], second)
+  decreases strokes.size
+
+  claim is_boundary(stack, strokes, first + second)
+
+  size = stack.longest_match(strokes)
+  if first > 0 {
+    prove strokes[first..] == strokes[size..][first - size..]
+    boundaries_add(stack, strokes[size..], first - size, second)
+  }
+}
+
+proof fn warning_in_rest(stack: Stack, strokes: [Stroke], at: Int, captures: [Capture]) {
+  require is_boundary(stack, strokes, at)
+
+  claim if is_warned_of(stack, strokes[at..], captures) { is_warned_of(stack, strokes, captures) }
+
+  rest = strokes[at..]
+  prove every end in 0..=rest.size {
+    every start in 0..end {
+      if is_boundary(stack, rest, start)
+          and is_boundary(stack, rest, end)
+          and captures.any(capture => capture.outline == rest[start..end]) {
+        is_warned_of(stack, strokes, captures)
+      }
+    }
+  } by {
+    boundaries_add(stack, strokes, at, start)
+    boundaries_add(stack, strokes, at, end)
+    prove rest[start..end] == strokes[at + start..at + end]
+  }
+}
+
+proof fn match_with_proposal(proposal: Proposal, stack: Stack, changed: Stack, strokes: [Stroke]) {
+  require proposal.turns(stack, changed)
+
+  claim changed.longest_match(strokes)
+    == if proposal.outline.is_prefix_of(strokes) {
+      max(stack.longest_match(strokes), proposal.outline.size)
+    } else {
+      stack.longest_match(strokes)
+    }
+
+  prove if proposal.outline.is_prefix_of(strokes) {
+    strokes[..proposal.outline.size] == proposal.outline and changed.has(proposal.outline)
+  }
+}
+
+// Both stacks read the same entries until the proposal matches. There it either clashes, or says
+// what a run of whole entries said, and the two are in step again.
+proof fn change_contains_clash(
+  proposal: Proposal,
+  stack: Stack,
+  changed: Stack,
+  strokes: [Stroke],
+  captures: [Capture],
+) {
+  require proposal.turns(stack, changed)
+  require every clash: Outline {
+    if proposal.clashes_with(stack, clash) { captures.any(capture => capture.outline == clash) }
+  }
+
+  decreases strokes.size
+
+  claim if is_readable(stack, strokes) and not is_warned_of(stack, strokes, captures) {
+    is_readable(changed, strokes) and meaning(changed, strokes) == meaning(stack, strokes)
+  }
+
+  if strokes.is_empty() or not is_readable(stack, strokes) { return }
+
+  match_with_proposal(proposal, stack, changed, strokes)
+  size = changed.longest_match(strokes)
+  if strokes[..size] == proposal.outline and not proposal.is_hidden(stack) {
+    end = next_boundary(stack, strokes, size)
+    cut_at_boundary(stack, strokes, size, end)
+    cut_keeps_first_match(stack, strokes, end)
+    if proposal.clashes_with(stack, strokes[..end]) {
+      prove is_boundary(stack, strokes, 0) and strokes[0..end] == strokes[..end]
+      prove is_warned_of(stack, strokes, captures)
+      return
+    }
+
+    prove end == size and meaning(stack, strokes[..size]) == proposal.text.bytes
+  } else {
+    prove size == stack.longest_match(strokes)
+    prove changed.lookup(strokes[..size]) == stack.lookup(strokes[..size])
+  }
+
+  warning_in_rest(stack, strokes, size, captures)
+  change_contains_clash(proposal, stack, changed, strokes[size..], captures)
 }
