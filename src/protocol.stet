@@ -3,8 +3,8 @@ import json { Json }
 import ./check { Capture, Proposal }
 import ./dictionary { Layer }
 import ./stack { Entry, Stack }
-import ./stroke { parse_outline, spell }
-import ./suggest { suggest }
+import ./stroke { Outline, outline_reads_back, parse_outline, spell, spells_outline }
+import ./suggest { suggest, writes }
 import ./translate { Translation, translate }
 
 // The most that UDP carries over IPv4.
@@ -39,6 +39,28 @@ data ProposalQuery {
   limit: Limit = 10,
 }
 
+data NormalizeReply is Json { id: Int?, ok: Bool = true, outline: Text }
+data WriteReply is Json { id: Int?, ok: Bool = true, outlines: List<Text> }
+
+data TranslateReply is Json {
+  id: Int?,
+  ok: Bool = true,
+  outline: Text,
+  text: Text,
+  complete: Bool,
+  pieces: List<PieceReply>,
+}
+
+data CheckReply is Json {
+  id: Int?,
+  ok: Bool = true,
+  outline: Text,
+  capture_count: Int,
+  captures: List<CaptureReply>,
+  replaces: EntryReply?,
+  hidden_by: EntryReply?,
+}
+
 data PieceReply is Json { outline: Text, text: Text, dictionary: Layer? }
 data EntryReply is Json { text: Text, dictionary: Layer }
 
@@ -69,64 +91,142 @@ pub fn refusal(datagram: [u8], code: ErrorCode, message: Str) -> Text {
     .finish()
 }
 
+fn too_large(datagram: [u8]) -> Text {
+  refusal(datagram, :too_large, "the reply wouldn't fit in a datagram, so ask for less")
+}
+
+// Whether an outline, as it's written in a reply, translates to exactly this phrase.
+pub spec fn reads_back(stack: Stack, written: [u8], phrase: [u8]) -> Bool {
+  any outline: Outline {
+    spells_outline(written, outline) and writes(stack, outline, phrase)
+  }
+}
+
+pub proof fn offers_translate_back(stack: Stack, written: Str, phrase: Str) {
+  require reads_back(stack, written, phrase)
+
+  claim translate(stack, parse_outline(written)).is_complete
+  claim translate(stack, parse_outline(written)).text == phrase
+
+  prove every outline: Outline {
+    if spells_outline(written, outline) { parse_outline(written) == outline }
+  } by {
+    outline_reads_back(written, outline)
+  }
+}
+
 pub fn reply_to(stack: Stack, datagram: [u8]) -> Text {
+  // A valid request gets its answer, unless that wouldn't fit.
+  claim if json.decode_strict<Request>(datagram) returns asked {
+    if answer(stack, asked) returns whole {
+      result == if whole.size <= max_datagram_size { whole } else { too_large(datagram) }
+    }
+  }
+
   request = json.decode_strict<Request>(datagram) catch e {
     return refusal(datagram, :bad_request, "{e}")
   }
 
-  reply = answer(stack, request, begin_reply(datagram, true)).finish() catch e {
-    return refusal(datagram, :bad_stroke, e.message())
-  }
-
-  if reply.size <= max_datagram_size { return reply }
-  refusal(datagram, :too_large, "the reply wouldn't fit in a datagram, so ask for less")
+  reply = answer(stack, request) catch e { return refusal(datagram, :bad_stroke, e.message()) }
+  if reply.size <= max_datagram_size { reply } else { too_large(datagram) }
 }
 
-fn answer(stack: Stack, request: Request, take reply: json.Writer) -> json.Writer {
+fn answer(stack: Stack, request: Request) -> Text {
+  // What's claimed of each reply below is true of its JSON.
+  claim match request {
+    :normalize(query) => if answer_normalize(query) returns reply {
+      succeeds and json.spells(result, reply)
+    }
+    :translate(query) => if answer_translate(stack, query) returns reply {
+      succeeds and json.spells(result, reply)
+    }
+    :write(query) => succeeds and json.spells(result, answer_write(stack, query))
+    :check(query) => if answer_check(stack, query) returns reply {
+      succeeds and json.spells(result, reply)
+    }
+  }
+
   match request {
-    :normalize(query) => reply.put("outline", spell(parse_outline(query.outline)))
-    :translate(query) => answer_translate(stack, query, reply)
-    :write(query) => answer_write(stack, query, reply)
-    :check(query) => answer_check(stack, query, reply)
+    :normalize(query) => json.encode(answer_normalize(query))
+    :translate(query) => json.encode(answer_translate(stack, query))
+    :write(query) => json.encode(answer_write(stack, query))
+    :check(query) => json.encode(answer_check(stack, query))
   }
 }
 
-fn answer_translate(stack: Stack, query: OutlineQuery, take reply: json.Writer) -> json.Writer {
+fn answer_normalize(query: OutlineQuery) -> NormalizeReply {
+  claim if parse_outline(query.outline) returns outline {
+    succeeds and spells_outline(result.outline, outline)
+  }
+
+  NormalizeReply { id: query.id, outline: spell(parse_outline(query.outline)) }
+}
+
+fn answer_translate(stack: Stack, query: OutlineQuery) -> TranslateReply {
+  claim if parse_outline(query.outline) returns strokes {
+    succeeds
+      and spells_outline(result.outline, strokes)
+      and result.text == translate(stack, strokes).text
+      and result.complete == translate(stack, strokes).is_complete
+  }
+
   outline = parse_outline(query.outline)
   translation = translate(stack, outline)
-  reply
-    .put("outline", spell(outline))
-    .put("text", translation.text)
-    .put("complete", translation.is_complete)
-    .put("pieces", pieces_of(translation))
+  TranslateReply {
+    id: query.id,
+    outline: spell(outline),
+    text: translation.text,
+    complete: translation.is_complete,
+    pieces: pieces_of(translation),
+  }
 }
 
-fn answer_write(stack: Stack, query: PhraseQuery, take reply: json.Writer) -> json.Writer {
-  reply.put("outlines", suggest(stack, query.text, query.limit).map(outline => spell(outline)))
+fn answer_write(stack: Stack, query: PhraseQuery) -> WriteReply {
+  claim every written in result.outlines { reads_back(stack, written, query.text) }
+
+  WriteReply { id: query.id, outlines: offers(stack, query.text, query.limit) }
 }
 
-fn answer_check(stack: Stack, query: ProposalQuery, take reply: json.Writer) -> json.Writer {
-  proposal = Proposal {
-    layer: query.dictionary,
-    outline: parse_outline(query.outline),
-    text: query.text,
+fn offers(stack: Stack, phrase: Str, limit: Size) -> List<Text> {
+  claim every written in result { reads_back(stack, written, phrase) }
+
+  suggest(stack, phrase, limit).map(outline => spell(outline))
+}
+
+fn ProposalQuery.proposal(self) -> Proposal {
+  Proposal { layer: @dictionary, outline: parse_outline(@outline), text: @text }
+}
+
+fn answer_check(stack: Stack, query: ProposalQuery) -> CheckReply {
+  claim if query.proposal() returns proposed {
+    succeeds
+      and result.capture_count == proposed.captures(stack).size
+      and result.captures.size == min(result.capture_count, query.limit)
+      and every i, shown in result.captures {
+        shown.reports(proposed.captures(stack)[i], proposed.added_to(stack))
+      }
   }
 
+  proposal = query.proposal()
   captures = proposal.captures(stack)
   changed = proposal.added_to(stack)
-  report = reply
-    .put("outline", spell(proposal.outline))
-    .put("capture_count", captures.size)
-    .put(
-      "captures",
-      captures.first_items(query.limit).map(capture => capture_reply(changed, capture)),
-    )
-
-  match proposal.standing(stack) {
-    :new => report
-    :replaces(entry) => report.put("replaces", entry_reply(entry))
-    :hidden_by(entry) => report.put("hidden_by", entry_reply(entry))
+  standing = proposal.standing(stack)
+  CheckReply {
+    id: query.id,
+    outline: spell(proposal.outline),
+    capture_count: captures.size,
+    captures: captures.first_items(query.limit).map(capture => capture_reply(changed, capture)),
+    replaces: if standing is :replaces(entry) { entry_reply(entry) } else { none },
+    hidden_by: if standing is :hidden_by(entry) { entry_reply(entry) } else { none },
   }
+}
+
+// `instead` has to read back with the proposed entry in place.
+spec fn CaptureReply.reports(self, capture: Capture, changed: Stack) -> Bool {
+  spells_outline(@outline, capture.outline)
+    and @before == capture.before.text
+    and @after == capture.after.text
+    and if @instead is some(written) { reads_back(changed, written, @before) } else { true }
 }
 
 fn entry_reply(entry: Entry) -> EntryReply {
@@ -138,7 +238,7 @@ fn capture_reply(changed: Stack, capture: Capture) -> CaptureReply {
     outline: spell(capture.outline),
     before: capture.before.text,
     after: capture.after.text,
-    instead: suggest(changed, capture.before.text, 1).first().map(outline => spell(outline)),
+    instead: offers(changed, capture.before.text, 1).first(),
   }
 }
 
