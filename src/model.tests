@@ -1,17 +1,26 @@
 // Compares the searches with slow, plain ones, on random dictionaries. There are only three strokes
 // and two words, so entries often hide and overlap each other.
+import json
 import random
 import ./check { Proposal }
 import ./dictionary { Dictionary, Layer }
+import ./protocol { reply_to }
 import ./stack { Stack }
-import ./stroke { Outline, Stroke }
+import ./stroke { Outline, Stroke, parse_outline }
 import ./suggest { suggest }
 import ./translate { Piece, translate }
 
-// Each has more keys than the one before.
-const strokes: List<Stroke> = [Stroke { bits: 2 }, Stroke { bits: 6 }, Stroke { bits: 14 }]
-const spellings: List<Text> = ["S", "ST", "STK"]
+// Each has more keys than the one before, and would be another stroke without its hyphen.
+const spellings: List<Text> = ["-T", "S-T", "ST-P"]
+
+const strokes: List<Stroke> = [
+  Stroke { bits: 0x80000 },
+  Stroke { bits: 0x80002 },
+  Stroke { bits: 0x8006 },
+]
+
 const texts: List<Text> = ["a", "a", "b", "b", "a b", "b a", "a a", ""]
+const phrases: List<Text> = ["a", "a b", "a  b", "b a a", "a a a", "a b a b", "b b a a b"]
 const highest_first: List<Layer> = [:case, :personal, :base]
 
 data Row { layer: Layer, outline: Outline, text: Text }
@@ -112,6 +121,15 @@ fn attempts(rows: [Row], phrase: Str) -> List<Outline> {
   found
 }
 
+// Returns the attempts that read back, easiest first.
+fn working_outlines(rows: [Row], phrase: Str) -> List<Outline> {
+  attempts(rows, phrase)
+    .filter(outline => text_of(rows, outline) == phrase)
+    .sorted_by(
+      outline => (outline.size, outline.sum(stroke => stroke.bits.count_ones()), outline[..])
+    )
+}
+
 test "translation agrees with the model" (seed: u32) {
   var rng = random.new(seed)
   rows = random_rows(edit rng)
@@ -135,12 +153,8 @@ test "the suggestions are the easiest of all the outlines that work" (seed: u32)
   var rng = random.new(seed)
   rows = random_rows(edit rng)
   stack = stack_from(rows)
-  for phrase in ["a", "a b", "a  b", "b a a", "a a a", "a b a b", "b b a a b"] {
-    working = attempts(rows, phrase)
-      .filter(outline => text_of(rows, outline) == phrase)
-      .sorted_by(
-        outline => (outline.size, outline.sum(stroke => stroke.bits.count_ones()), outline[..])
-      )
+  for phrase in phrases {
+    working = working_outlines(rows, phrase)
     for limit in [1, 2, 500] {
       expect suggest(stack, phrase, limit) == working.first_items(limit)
     }
@@ -183,5 +197,55 @@ test "every warning is true" (seed: u32) {
     expect capture.after.pieces[0].outline == row.outline
     expect capture.before.pieces[0].outline != row.outline
       or capture.before.text != capture.after.text
+  }
+}
+
+fn ask(stack: Stack, take request: json.Writer) -> json.Doc {
+  json.parse(reply_to(stack, request.finish()))
+}
+
+// Returns the text that a client gets for an outline, or none if a stroke is left over.
+fn read_back(stack: Stack, written: Str) -> Text? {
+  reply = ask(stack, json.object().text("op", "translate").text("outline", written))
+  if reply.at("complete").bool() { reply.at("text").text() } else { none }
+}
+
+test "the outlines in a reply to write are the model's, and read back" (seed: u32) {
+  var rng = random.new(seed)
+  rows = random_rows(edit rng)
+  stack = stack_from(rows)
+  for phrase in phrases {
+    reply = ask(stack, json.object().text("op", "write").text("text", phrase))
+    offered = reply.at("outlines").decode<List<Text>>()
+    expect offered == working_outlines(rows, phrase).first_items(10).map(outline => steno(outline))
+    for written in offered { expect read_back(stack, written) == phrase }
+  }
+}
+
+test "a capture's `instead` is the easiest outline that reads back with the entry in place" (
+  seed: u32,
+) {
+  var rng = random.new(seed)
+  rows = random_rows(edit rng)
+  for _ in 0..5 {
+    row = random_row(edit rng)
+    changed = with_row(rows, row)
+    request = json.object()
+      .text("op", "check")
+      .text("outline", steno(row.outline))
+      .text("text", row.text)
+      .put("dictionary", row.layer)
+      .put("limit", 500)
+    reply = ask(stack_from(rows), request)
+    for capture in reply.at("captures").items() {
+      outline = parse_outline(capture.at("outline").text())
+      before = capture.at("before").text()
+      expect before == text_of(rows, outline)
+      expect capture.at("after").text() == transcript(changed, outline)
+
+      instead = capture.at("instead").opt_text()
+      expect instead == working_outlines(changed, before).first().map(easiest => steno(easiest))
+      if instead is some(written) { expect read_back(stack_from(changed), written) == before }
+    }
   }
 }
