@@ -52,3 +52,13 @@ test "her own words are listed before the base dictionary's" {
   stack = stack_of(`{"KAT":"cat","HROG/-S":"logs"}`, case: `{"HROG/APB":"Logan"}`)
   expect propose("KAT/HROG", "x").warnings(stack) == ["cat Logan > x APB", "cat logs > x -S"]
 }
+
+test "changed words come first, then the fewest strokes, her own entries and the fewest keys" {
+  stack = stack_of(
+    base: `{"KAT":"cat","HROG/-GS":"logs","HROG/-D":"logged","HROG/-T":"log the","-T":"the"}`,
+    personal: `{"HROG/APB":"Logan"}`,
+    case: `{"HROG/A/-PB":"Loggan"}`,
+  )
+  expect propose("KAT/HROG", "cat log").captures(stack).map(capture => capture.before.text)
+    == ["cat Logan", "cat logged", "cat logs", "cat Loggan", "cat log the"]
+}

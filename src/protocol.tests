@@ -15,3 +15,43 @@ test "any text in a request gets a well-formed reply, which gets none itself" (
   expect json.parse(reply).at("ok").as_bool() is not none
   expect not deserves_reply(reply)
 }
+
+test "every kind of reply begins with its request's id" {
+  request = each(
+    `"op":"normalize","outline":"T"`,
+    `"op":"translate","outline":"T"`,
+    `"op":"translate","outline":"TS"`,
+    `"op":"write","text":"it"`,
+    `"op":"check","outline":"T","text":"it"`,
+  )
+  start = `{"id":` + "{each(0, -1, Int.max_value())},"
+  expect reply_to(Stack(), "{start}{request}}").starts_with(start + `"ok":`)
+}
+
+test "check tries the personal dictionary unless it's told another" {
+  stack = stack_of(`{}`, personal: `{"T":"it"}`, case: `{"S":"Smith"}`)
+  expect reply_to(stack, `{"op":"check","outline":"T","text":"x"}`)
+    .ends_with(`"replaces":{"text":"it","dictionary":"personal"}}`)
+  expect reply_to(stack, `{"op":"check","outline":"S","text":"x"}`)
+    .ends_with(`"hidden_by":{"text":"Smith","dictionary":"case"}}`)
+}
+
+test "a reply lists 10 results, or from 1 to 500" {
+  var entries = json.object().text("KAT", "cat")
+  for bits in 1..=501 {
+    entries = entries.text("HROG/{stroke.Stroke { bits: u32(bits) }.spelling()}", "log")
+  }
+
+  stack = stack_of(entries.finish())
+  (start, list) = each(
+    (`{"op":"write","text":"log"`, "outlines"),
+    (`{"op":"check","outline":"KAT/HROG","text":"catalog"`, "captures"),
+  )
+  for (end, count) in [("}", 10), (`,"limit":1}`, 1), (`,"limit":500}`, 500)] {
+    expect json.parse(reply_to(stack, start + end)).at(list).items().count() == count
+  }
+
+  for end in [`,"limit":0}`, `,"limit":501}`] {
+    expect json.parse(reply_to(stack, start + end)).at("error").text() == "bad_request"
+  }
+}

@@ -32,3 +32,13 @@ test "the text has to match exactly" {
   stack = stack_of(`{"KAT":"cat"}`)
   expect offered(stack, each("", " ", "Cat", "cat ", " cat", "cat  cat", "catcat")).is_empty()
 }
+
+test "a harder ending is found however long the entry that the easiest one clashes with" {
+  between = each(0..8)
+  start = "KAT/" + "A/".repeat(between)
+  stack = stack_of(
+    base: `{"KAT":"cat","A":"a","HROG":"log","HRO*G":"log"}`,
+    case: `{"` + start + `HROG":"catalog"}`,
+  )
+  expect offered(stack, "cat " + "a ".repeat(between) + "log", limit: 1) == ["{start}HRO*G"]
+}
