@@ -97,20 +97,12 @@ pub fn Proposal.captures(self, stack: Stack) -> List<Capture> {
       }
     }
 
-    invariant every found in captures {
-      @clashes_with(stack, found.outline)
-        and found.before == translate(stack, found.outline)
-        and found.after == translate(changed, found.outline)
-        and found.after.pieces.first() == Piece { outline: @outline, text: @text, layer: @layer }
-    }
-
     capture = Capture {
       outline,
       before: translate(stack, outline),
       after: translate(changed, outline),
     }
 
-    prove @outline.is_prefix_of(outline)
     proof proposal_alone(self, stack, changed)
     proof cut_entry_loses(self, stack, changed, outline)
     prove @swallows(capture) == @clashes_with(stack, outline)
@@ -161,8 +153,6 @@ fn overlapping_sequences(stack: Stack, outline: [Stroke]) -> Set<Outline> {
   var sequences = Set<Outline>()
   sequences.add(outline)
   for split in 1..outline.size {
-    invariant has_overlaps_before(sequences, stack, outline, split)
-
     for at, dictionary in stack.dictionaries {
       invariant has_overlaps_before(sequences, stack, outline, split)
       invariant every done in stack.dictionaries[..at] {

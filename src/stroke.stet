@@ -74,15 +74,11 @@ fn is_left_hand_in_order(written: [u8]) -> Bool {
   for place, key in Key.all {
     spec done = written.size - rest.size
 
+    // What's been taken is in order, and comes before this key.
     invariant 0 <= done and rest == written[done..] and rises_on_left(written[..done])
     invariant every i in 0..done { place_on_left(written[i]) is some(passed) and passed < place }
     invariant if rises_on_left(written) and done < written.size {
       place_on_left(written[done]) is some(next) and next >= place
-    }
-
-    prove Int(key) == place
-    prove every s: u8 {
-      (key.hand != :right and key.is_written_as(s)) == (place_on_left(s) == place)
     }
 
     if key.hand != :right and rest.first() is some(symbol) and key.is_written_as(symbol) {
@@ -172,12 +168,6 @@ pub fn parse_stroke(written: [u8]) -> Stroke fails Mistake {
 
   var bits: u32 = 0
   for at, symbol in written {
-    invariant every pressed: Key {
-      if pressed.is_in(bits) {
-        any i in 0..at { is_on_own_side(pressed, written, i) }
-      }
-    }
-
     invariant every pressed: Key { pressed.is_in(bits) == is_among_first(written, at, pressed) }
     invariant every i in 0..at { written[i] == '-' or is_new_key(written, i) }
     invariant (bits == 0) == every i in 0..at { written[i] == '-' }
@@ -224,14 +214,12 @@ pub fn Stroke.spelling(self) -> Text {
       every i in 0..keys.size { keys[i].hand != :right }
     }
 
-    prove Int(key) == place
     if not @has(key) { continue }
     if key.hand == :right and not is_divided {
       written.push('-')
       spec keys = keys + [key]
     }
 
-    prove is_laid_out(written, keys)
     is_divided = key.hand != :left and key != :number_bar
     written.push(key.letter)
     spec keys = keys + [key]

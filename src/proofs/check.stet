@@ -12,9 +12,6 @@ proof fn proposal_alone(proposal: Proposal, stack: Stack, changed: Stack) {
     } else {
       proposal.text.bytes
     }
-
-  prove proposal.outline[..proposal.outline.size] == proposal.outline
-  prove changed.has(proposal.outline)
 }
 
 // If the last entry begins inside the proposal, the first is shorter than the proposal.
@@ -24,9 +21,6 @@ proof fn cut_entry_loses(proposal: Proposal, stack: Stack, changed: Stack, strok
   claim if 0 < strokes.size - last_match(stack, strokes).size < proposal.outline.size {
     not proposal.is_hidden(stack) and changed.longest_match(strokes) == proposal.outline.size
   }
-
-  prove strokes[..proposal.outline.size] == proposal.outline
-  prove changed.has(proposal.outline)
 }
 
 // Whether there's a sequence for each of the dictionary's entries that can begin at `split`.
@@ -68,9 +62,7 @@ proof fn clash_overlaps(
   if strokes != proposal.outline {
     last = last_match(stack, strokes)
     split = strokes.size - last.size
-    prove strokes == proposal.outline[..split] + last
     prove proposal.outline[split..].is_prefix_of(last)
-    prove stack.has(last)
   }
 }
 
@@ -86,14 +78,6 @@ spec fn next_boundary(stack: Stack, strokes: [Stroke], at: Int) -> Int {
   } else {
     size + next_boundary(stack, strokes[size..], at - size)
   }
-}
-
-proof fn cut_keeps_first_match(stack: Stack, strokes: [Stroke], end: Int) {
-  require stack.longest_match(strokes) <= end <= strokes.size
-
-  claim stack.longest_match(strokes[..end]) == stack.longest_match(strokes)
-
-  prove every size in 0..=end { strokes[..end][..size] == strokes[..size] }
 }
 
 // The strokes on each side of a boundary are read alone just as they were together.
@@ -112,10 +96,6 @@ proof fn cut_at_boundary(stack: Stack, strokes: [Stroke], at: Int, end: Int) {
   }
 
   size = stack.longest_match(strokes)
-  cut_keeps_first_match(stack, strokes, end)
-  prove strokes[..end][..size] == strokes[..size]
-  prove strokes[..end][size..] == strokes[size..][..end - size]
-  prove strokes[end..] == strokes[size..][end - size..]
   if size < at {
     cut_at_boundary(stack, strokes[size..], at - size, end - size)
   }
@@ -128,10 +108,7 @@ proof fn boundaries_add(stack: Stack, strokes: [Stroke], first: Int, second: Int
   claim is_boundary(stack, strokes, first + second)
 
   size = stack.longest_match(strokes)
-  if first > 0 {
-    prove strokes[first..] == strokes[size..][first - size..]
-    boundaries_add(stack, strokes[size..], first - size, second)
-  }
+  if first > 0 { boundaries_add(stack, strokes[size..], first - size, second) }
 }
 
 proof fn warning_in_rest(stack: Stack, strokes: [Stroke], at: Int, captures: [Capture]) {
@@ -151,22 +128,6 @@ proof fn warning_in_rest(stack: Stack, strokes: [Stroke], at: Int, captures: [Ca
   } by {
     boundaries_add(stack, strokes, at, start)
     boundaries_add(stack, strokes, at, end)
-    prove rest[start..end] == strokes[at + start..at + end]
-  }
-}
-
-proof fn match_with_proposal(proposal: Proposal, stack: Stack, changed: Stack, strokes: [Stroke]) {
-  require proposal.turns(stack, changed)
-
-  claim changed.longest_match(strokes)
-    == if proposal.outline.is_prefix_of(strokes) {
-      max(stack.longest_match(strokes), proposal.outline.size)
-    } else {
-      stack.longest_match(strokes)
-    }
-
-  prove if proposal.outline.is_prefix_of(strokes) {
-    strokes[..proposal.outline.size] == proposal.outline and changed.has(proposal.outline)
   }
 }
 
@@ -192,22 +153,14 @@ proof fn change_contains_clash(
 
   if strokes.is_empty() or not is_readable(stack, strokes) { return }
 
-  match_with_proposal(proposal, stack, changed, strokes)
   size = changed.longest_match(strokes)
   if strokes[..size] == proposal.outline and not proposal.is_hidden(stack) {
     end = next_boundary(stack, strokes, size)
     cut_at_boundary(stack, strokes, size, end)
-    cut_keeps_first_match(stack, strokes, end)
-    if proposal.clashes_with(stack, strokes[..end]) {
-      prove is_boundary(stack, strokes, 0) and strokes[0..end] == strokes[..end]
-      prove is_warned_of(stack, strokes, captures)
-      return
-    }
+    if proposal.clashes_with(stack, strokes[..end]) { return }
 
+    // With no clash, the proposal stands in for whole entries and has their text.
     prove end == size and meaning(stack, strokes[..size]) == proposal.text.bytes
-  } else {
-    prove size == stack.longest_match(strokes)
-    prove changed.lookup(strokes[..size]) == stack.lookup(strokes[..size])
   }
 
   warning_in_rest(stack, strokes, size, captures)

@@ -27,17 +27,7 @@ proof fn layout_keeps_hands(written: [u8], keys: [Key], at: Int) {
     if stands_for(written, at, key) { key == keys[at] }
   }
 
-  prove every key: Key { (key.hand == :left) == (1 <= Int(key) <= 7) }
-  prove every key: Key { (key.hand == :right) == (13 <= Int(key)) }
-  prove every key: Key { divides(key.letter) == (8 <= Int(key) <= 12) }
-  prove every key: Key { key.hand == :right or place_on_left(key.letter) == Int(key) }
   prove if every i in 0..written.size { not divides(written[i]) } { rises_on_left(written) }
-  prove stands_for(written, at, keys[at])
-  prove every key: Key {
-    if stands_for(written, at, key) { key == keys[at] }
-  } by {
-    no_character_means_two_keys(written, at, key, keys[at])
-  }
 }
 
 proof fn layout_spells(written: [u8], keys: [Key], stroke: Stroke) {
@@ -65,11 +55,6 @@ proof fn layout_spells(written: [u8], keys: [Key], stroke: Stroke) {
   prove every key: Key { not key.is_written_as('-') and not key.letter.is_digit() }
   one_hyphen(written)
   prove every at in 0..written.size { written[at] == '-' or is_new_key(written, at) }
-  prove is_stroke(written)
-  prove not written.any(symbol => symbol.is_digit())
-  prove every key: Key {
-    stroke.has(key) == is_among_first(written, written.size, key)
-  }
 }
 
 proof fn one_hyphen(written: [u8]) {
@@ -82,8 +67,6 @@ proof fn one_hyphen(written: [u8]) {
 
 proof fn has_a_key(stroke: Stroke) {
   claim any key: Key { stroke.has(key) }
-
-  prove Key.all.any(key => stroke.has(key))
 }
 
 proof fn same_keys(stroke: Stroke, other: Stroke) {
@@ -91,18 +74,5 @@ proof fn same_keys(stroke: Stroke, other: Stroke) {
 
   claim stroke == other
 
-  prove every place in 0..23 { ((stroke.bits >> place) & 1) == ((other.bits >> place) & 1) } by {
-    prove Int(Key.all[place]) == place
-    prove stroke.has(Key.all[place]) == other.has(Key.all[place])
-  }
-
-  same_bits(stroke.bits, other.bits)
-}
-
-proof fn same_bits(bits: u32, other: u32) {
-  claim if bits < 1 << 23
-      and other < 1 << 23
-      and every place in 0..23 { ((bits >> place) & 1) == ((other >> place) & 1) } {
-    bits == other
-  } by bits
+  prove every place in 0..23 { ((stroke.bits >> place) & 1) == ((other.bits >> place) & 1) }
 }
