@@ -65,20 +65,39 @@ either hand is refused: `TS` may be `ST` or `T-S`.
 | `internal` | The server has a bug |
 
 ## What's proved, and what's tested
-Proved, for any dictionaries:
-- Every outline suggested for a phrase translates back to exactly that phrase (src/suggest.stet).
-- An outline means what the highest dictionary that has it says, so no translation or suggestion
-  rests on a hidden entry (src/stack.stet).
-- A complete translation is the texts of the longest matches, from the left. No translation loses,
-  repeats or moves a stroke (src/translate.stet).
-- A stroke gets a left-hand key only if that's written before every vowel and hyphen, and a
-  right-hand key only if it's written after them (src/stroke.stet). Which hand is meant in a stroke
-  with neither, and that no written key is dropped, are only tested.
-- A proposal is called hidden exactly when a higher dictionary has its outline (src/check.stet).
+These are proved for any dictionaries, and for requests of any size. The proofs cover work that
+finishes, from the bytes of a request to the JSON of its reply.
 
-Only tested:
-- Each of the 8,388,607 possible strokes reads back from the way the server spells it.
-- `write` finds the easiest outlines that exist, and `check` misses nothing that an entry would
-  change. Both are compared with a plain model on random dictionaries (src/model.tests).
-- Loading and reloading the files, the JSON requests and replies, and the limits. test/run.stet
-  runs the built server with 250,000 entries.
+- **Suggestions.** Every outline in a reply to `write`, as it's spelled there, translates back to
+  exactly that phrase. A capture's `instead` translates to its `before` with the proposed entry in
+  place (src/suggest.stet, src/protocol.stet). That an outline is found if there is one, and that
+  the easiest come first, are only tested.
+- **Priority.** An outline means what the highest dictionary that has it says, so no translation or
+  suggestion rests on a hidden entry (src/stack.stet). A proposal is hidden exactly when a higher
+  dictionary has its outline (src/check.stet). Putting `hidden_by` and `replaces` in the reply is
+  only tested.
+- **Hands.** A stroke is accepted exactly when it follows the rules in src/notation.stet, where no
+  character can mean two keys. It then has every key that was written, on the hand that those rules
+  give, and no other but a digit's number bar. That includes `T`, `ST` and `*T`. The server's
+  spelling of any outline reads back as that outline (src/stroke.stet). The rules share the table
+  of keys and the list of vowels with the code, so those are only tested, as is the reason that's
+  given for a refusal.
+- **Translation.** Each piece is the longest match from the left, or else one stroke in steno. The
+  text is the pieces' texts with a space between each two, whether or not it's complete. No stroke
+  is lost, repeated or moved (src/translate.stet). Copying `pieces` into the reply is only tested.
+- **Warnings.** If strokes translate completely today, and a proposed entry would change their text
+  or leave one untranslated, then a run of their entries is a capture. Every capture can be written
+  today, its `before` and `after` are its true translations, and the entry would change its text or
+  cut its last entry in two (src/check.stet). A reply counts them all, and lists the first `limit`.
+  Their order is only tested, as is making the proposal from the request's fields.
+- **Files.** A file that's accepted gives a dictionary with all of its entries and no others
+  (src/dictionary.stet). If any file is refused or can't be read, the whole load fails
+  (src/files.stet). It's only tested that a good file is accepted and becomes active, that the old
+  dictionaries stay after a failure, and that the message names the entry.
+
+Also only tested: the flags, the socket, ids, defaults, error replies and limits. The limits on time
+and memory are enforced at run time, where a panic in a search becomes an `internal` error.
+
+src/model.tests compares translations, suggestions, warnings and replies with a plain model, on
+random dictionaries. src/stroke.tests reads all 8,388,607 strokes, and shuffled keys and digits.
+test/run.stet runs the built server with 250,000 entries.
