@@ -78,6 +78,15 @@ test "it doesn't start with a missing or broken dictionary" {
   })
 }
 
+test "it doesn't start with two files for one dictionary" {
+  flag = each("--base", "--personal", "--case")
+  scenarios.run(main, autostart: false, files: [("a", `{"TKO":"Ms. Doe"}`), ("b", `{}`)], () => {
+    result = run_command("--port 8090 --base a --personal a --case a {flag} b")
+    expect result.exit_code == 2
+    expect result.stderr.contains(flag)
+  })
+}
+
 test "a bad file's entry is named at startup" {
   (contents, complaint) = each(
     (`{"T":"a","T":"b"}`, `"case": "T": appears twice`),
