@@ -29,7 +29,7 @@ fn Options.sources(self) -> List<Source> {
 }
 
 fn main() -> u8 {
-  options = cli.read<Options>("steno") catch e { return cli.report(e) }
+  options = cli.read<Options>("steno", reject_repeats: true) catch e { return cli.report(e) }
   sources = options.sources()
   stack = files.load(sources) catch e { return io.report(2, "steno: {e}") }
   _serving = serving.begin()
