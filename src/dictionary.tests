@@ -42,6 +42,12 @@ test "a complaint has the entry's line" {
   expect complaint(concat([byte_order_mark, lines])) == expected
 }
 
+test "half of an escaped character is refused, and a whole one is kept" {
+  half = each(`\ud842`, `\udfb7`, `\udfb7\ud842`)
+  expect complaint(`{"KEU":"Ms. ` + half + `"}`) is some(reason) and reason.ends_with("on line 1")
+  expect parse(:case, `{"KEU":"Ms. \ud842\udfb7"}`).texts[parse_outline("KEU")] == "Ms. 𠮷"
+}
+
 test "a bad stroke is reported with its entry" {
   expect parse(:base, `{"KAT":"cat","KAT/":"x"}`) fails BadDictionary {
     reason: "in 'KAT/', can't read the stroke '': it has no keys",
