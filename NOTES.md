@@ -26,6 +26,7 @@
 - Text is compared byte for byte, so capitals and extra spaces count.
 - Two spellings of one outline in a file have to have the same text, and one spelling can't appear
   twice, or the file is bad. The message names the file, and the entry or else the line.
+- A file has to be in UTF-8, and half of an escaped character (`\ud842` alone) makes it bad.
 - Each dictionary is one file. A flag that's given twice ends the server with exit code 2.
 - A bad or missing file at startup ends the server with exit code 2. Later it's logged, and all
   three dictionaries stay as they were until it's mended. SIGHUP reloads at once.

@@ -82,10 +82,10 @@ fn bad_json(source: [u8], error: json.Error) -> BadDictionary {
 // One bad entry fails the whole file, since skipping it could uncover an entry that it should hide.
 pub fn parse(layer: Layer, source: [u8]) -> Dictionary fails BadDictionary {
   claim if succeeds {
-    result.layer == layer and result.holds_exactly(json.decode<Map<Text, Text>>(source))
+    result.layer == layer and result.holds_exactly(json.decode_strict<Map<Text, Text>>(source))
   }
 
-  entries = json.decode<Map<Text, Text>>(source) catch e { fail bad_json(source, e) }
+  entries = json.decode_strict<Map<Text, Text>>(source) catch e { fail bad_json(source, e) }
 
   var dictionary = Dictionary(layer)
   for written, text in entries {
