@@ -42,6 +42,11 @@ test "a complaint has the entry's line" {
   expect complaint(concat([byte_order_mark, lines])) == expected
 }
 
+test "a file in another encoding is reported with its first bad line" {
+  latin_1 = concat(["\{\n", `"KAT":"cat",`, "\n", `"KA/TPAEU":"caf`, [0xe9], `"}`])
+  expect complaint(latin_1) == "must be JSON in UTF-8, on line 3"
+}
+
 test "half of an escaped character is refused, and a whole one is kept" {
   half = each(`\ud842`, `\udfb7`, `\udfb7\ud842`)
   expect complaint(`{"KEU":"Ms. ` + half + `"}`) is some(reason) and reason.ends_with("on line 1")
