@@ -47,6 +47,19 @@ test "a file in another encoding is reported with its first bad line" {
   expect complaint(latin_1) == "must be JSON in UTF-8, on line 3"
 }
 
+test "whichever byte damages an entry, a complaint names the entry or its line" {
+  for at in 0..`"KAT":"cat"}`.size {
+    for byte in 0..256 {
+      var line = copy `"KAT":"cat"}`.bytes
+      line[at] = u8(byte)
+      reason = complaint(concat(["\{\n", `"TAT":"tat",`, "\n", line])) else continue
+      expect reason.contains("'{line[1..4].utf8_lossy()}'")
+        or reason.ends_with("on line 3")
+        or (byte == '\n' and reason.ends_with("on line 4"))
+    }
+  }
+}
+
 test "half of an escaped character is refused, and a whole one is kept" {
   half = each(`\ud842`, `\udfb7`, `\udfb7\ud842`)
   expect complaint(`{"KEU":"Ms. ` + half + `"}`) is some(reason) and reason.ends_with("on line 1")
