@@ -74,7 +74,9 @@ pub data BadDictionary { reason: Text }
 // An error's own text puts `*` in place of the entry's outline, and `*` is a stroke too.
 fn bad_json(source: [u8], error: json.Error) -> BadDictionary {
   message = error.public_message()
-  offset = error.offset else return BadDictionary { reason: message }
+  offset = error.offset
+    else source.find_invalid_utf8()
+    else return BadDictionary { reason: message }
   line = source.first_items(offset).count(byte => byte == '\n') + 1
   BadDictionary { reason: "{message}, on line {line}" }
 }
