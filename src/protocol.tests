@@ -55,3 +55,10 @@ test "a reply lists 10 results, or from 1 to 500" {
     expect json.parse(reply_to(stack, start + end)).at("error").text() == "bad_request"
   }
 }
+
+test "a request with a repeated member or a bad byte still gets its id back" {
+  repeated = `{"id":7,"op":"write","text":"a","text":"b"}`
+  latin_1 = concat([`{"id":7,"op":"write","text":"caf`, [0xe9], `"}`])
+  expect reply_to(Stack(), each(repeated.bytes, latin_1[..]))
+    .starts_with(`{"id":7,"ok":false,"error":"bad_request"`)
+}
