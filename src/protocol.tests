@@ -62,3 +62,17 @@ test "a request with a repeated member or a bad byte still gets its id back" {
   expect reply_to(Stack(), each(repeated.bytes, latin_1[..]))
     .starts_with(`{"id":7,"ok":false,"error":"bad_request"`)
 }
+
+test "whatever else an object holds, its id comes back, and an `ok` stops the reply" (
+  bytes: List<u8>,
+) {
+  quoted = concat([`"`, bytes.filter(byte => byte >= ' ' and byte is not '"' | '\\'), `"`])
+  nested = "[".repeat(200) + "]".repeat(200)
+  for name in [`"op"`.bytes, `"text"`.bytes, `"other"`.bytes] {
+    for value in [quoted[..], nested.bytes, `"\ud842"`.bytes, `{"a":1,"a":1e999}`.bytes] {
+      start = concat([`{"op":"write",`, name, ":", value])
+      expect reply_to(Stack(), concat([start, `,"id":7}`])).starts_with(`{"id":7,"ok":`)
+      expect not deserves_reply(concat([start, `,"ok":true}`]))
+    }
+  }
+}
