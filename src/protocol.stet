@@ -69,17 +69,23 @@ data CaptureReply is Json { outline: Text, before: Text, after: Text, instead: T
 
 pub type ErrorCode = bad_request | bad_stroke | too_large | too_costly | internal
 
+// Forgives bad bytes and repeated members, since even a request that's refused has an id.
+fn parse_leniently(datagram: [u8]) -> json.Doc {
+  options = json.Options { allow_duplicates: true, keep_deeper_raw: true }
+  json.parse_with(datagram.utf8_lossy(), options)
+}
+
 // Returns false for a reply, and for other protocols' traffic. Two servers that answered each
 // other's errors would never stop.
 pub fn deserves_reply(datagram: [u8]) -> Bool {
   if not datagram.trim_start().starts_with("\{") { return false }
-  message = json.parse(datagram) catch _ { return true }
+  message = parse_leniently(datagram) catch _ { return true }
   message.root().get("ok") is none
 }
 
 // Starts a reply, with the request's id if it has one that can be read.
 fn begin_reply(datagram: [u8], is_ok: Bool) -> json.Writer {
-  id = json.parse(datagram).at("id").as_int() catch _ { none }
+  id = parse_leniently(datagram).at("id").as_int() catch _ { none }
   reply = if id is some(number) { json.object().put("id", number) } else { json.object() }
   reply.put("ok", is_ok)
 }
