@@ -76,3 +76,8 @@ test "whatever else an object holds, its id comes back, and an `ok` stops the re
     }
   }
 }
+
+test "strokes with spaces between them are refused with the reason" {
+  reply = reply_to(Stack(), `{"op":"translate","outline":"` + "KAT ".repeat(200) + `"}`)
+  expect reply.ends_with(`it has a character that isn't a steno key"}`)
+}
