@@ -81,3 +81,14 @@ test "strokes with spaces between them are refused with the reason" {
   reply = reply_to(Stack(), `{"op":"translate","outline":"` + "KAT ".repeat(200) + `"}`)
   expect reply.ends_with(`it has a character that isn't a steno key"}`)
 }
+
+test "a bad stroke's message ends with the reason, at any length" (start: Text) {
+  for padding in [0, 1, 450, 500, 5000] {
+    outline = start + "é".repeat(padding)
+    _ = parse_outline(outline) catch bad {
+      request = json.object().text("op", "normalize").text("outline", outline).finish()
+      message = json.parse(reply_to(Stack(), request)).at("message").text()
+      expect message.ends_with(bad.mistake.advice)
+    }
+  }
+}
