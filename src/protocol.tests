@@ -79,7 +79,7 @@ test "whatever else an object holds, its id comes back, and an `ok` stops the re
 
 test "strokes with spaces between them are refused with the reason" {
   reply = reply_to(Stack(), `{"op":"translate","outline":"` + "KAT ".repeat(200) + `"}`)
-  expect reply.ends_with(`it has a character that isn't a steno key"}`)
+  expect reply.ends_with(`an S, T, P or R could be on either hand, so write LEFT-RIGHT"}`)
 }
 
 test "a bad stroke's message ends with the reason, at any length" (start: Text) {

@@ -47,7 +47,14 @@ pub table Mistake | advice: Str {
 
 pub data BadStroke { written: Text, mistake: Mistake }
 
-pub fn BadStroke.message(self) -> Text { "can't read the stroke '{@written}': {@mistake.advice}" }
+// This is longer than any real stroke.
+const max_quoted_size = 40
+
+pub fn BadStroke.message(self) -> Text {
+  quoted = @written.first_bytes(max_quoted_size)
+  ellipsis = if quoted.size < @written.size { "..." } else { "" }
+  "can't read the stroke '{quoted}{ellipsis}': {@mistake.advice}"
+}
 
 pub fn Stroke.has(self, key: Key) -> Bool { key.is_in(@bits) }
 
