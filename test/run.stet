@@ -111,10 +111,17 @@ fn main() {
   expect_reply(socket, write("common ".repeat(199) + "common"), "AZ/".repeat(199))
   expect_reply(socket, check("A/".repeat(32_700) + "TA"), "too_costly")
 
-  // A lookup doesn't wait for a slow search that was sent before it.
-  send(socket, write("costly ".repeat(199) + "costly", limit: 500))
-  expect_reply(socket, translate("A"), `"text":"w0"`)
-  if not receive(socket).contains("too_costly") { panic("the slow search wasn't stopped") }
+  // A lookup doesn't wait for slow searches that were sent before it.
+  for count in [1, 9] {
+    for _ in 0..count {
+      send(socket, write("costly ".repeat(199) + "costly", limit: 500))
+    }
+
+    expect_reply(socket, translate("A"), `"text":"w0"`)
+    for _ in 0..count {
+      if not receive(socket).contains("too_costly") { panic("a slow search wasn't stopped") }
+    }
+  }
 
   // It has survived those, and notices a new file.
   io.save("personal.json", `{"TA/A":"mine"}`)
