@@ -83,6 +83,28 @@ fn check(outline: Str) -> json.Writer {
   json.object().text("op", "check").text("outline", outline).text("text", "new").put("limit", 500)
 }
 
+fn count_waiting_replies(socket: net.Socket) -> Int {
+  var bytes = List<u8>(), count = 0
+  while tasks.limit_waits(1ms, () => Udp.receive(socket, edit bytes, 65_507)) is :ok(_, _) {
+    count += 1
+  }
+
+  count
+}
+
+// Sends more slow searches than the server can hold, and has another tool look things up meanwhile.
+fn expect_lookups_during_flood(socket: net.Socket, port: net.Port) {
+  :ok(flooder) = Udp.connect("127.0.0.1", port) else panic("no socket")
+  for _ in 0..150 {
+    send(flooder, write("costly ".repeat(199) + "costly", limit: 500))
+    expect_reply(socket, translate("A"), `"text":"w0"`)
+    send(flooder, check("A/".repeat(2000) + "TA"))
+    expect_reply(socket, json.object().text("op", "normalize").text("outline", "OA"), `"AO"`)
+  }
+
+  if count_waiting_replies(flooder) > 150 { panic("the lookups waited for most of the searches") }
+}
+
 fn main() {
   program = Env.get("PROGRAM") else panic("PROGRAM isn't set")
   port = settings.port("PORT") else panic("PORT isn't set")
@@ -105,6 +127,15 @@ fn main() {
   expect_reply(socket, write("w1 w0"), `"outlines":[]`)
   expect_reply(socket, check("A/TA"), `"capture_count":4097,`)
 
+  // A burst of ordinary searches is answered in full.
+  for _ in 0..100 {
+    send(socket, write("common ".repeat(9) + "common", limit: 1))
+  }
+
+  for _ in 0..100 {
+    if not receive(socket).contains("AZ/".repeat(9)) { panic("a search in a burst failed") }
+  }
+
   // The largest requests.
   expect_reply(socket, translate("A/".repeat(1000) + "A"), `"complete":true`)
   expect_reply(socket, translate("A/".repeat(32_700) + "A"), "too_large")
@@ -124,10 +155,12 @@ fn main() {
   }
 
   // It has survived those, and notices a new file.
-  io.save("personal.json", `{"TA/A":"mine"}`)
+  io.save("personal.json", `{"TA/A":"mine",` + personal_dictionary()[1..])
   expect_reply_soon(socket, translate("TA/A"), `"text":"mine"`)
 
-  // On Windows, :term is a kill.
+  expect_lookups_during_flood(socket, port)
+
+  // It stops without finishing the flood's searches. On Windows, :term is a kill.
   stopped = exec.stop(server, :term, 10s)
   if stopped is not :exited(0) and Process.system() is not :windows {
     panic("the server didn't stop cleanly")
