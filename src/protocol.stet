@@ -83,6 +83,16 @@ pub fn deserves_reply(datagram: [u8]) -> Bool {
   message.root().get("ok") is none
 }
 
+// Whether it asks for a search, which may take seconds. Anything else is a quick lookup or a
+// refusal.
+pub fn is_search(datagram: [u8]) -> Bool {
+  request = json.decode_strict<Request>(datagram) catch _ { return false }
+  match request {
+    :write(_) | :check(_) => true
+    :normalize(_) | :translate(_) => false
+  }
+}
+
 // Starts a reply, with the request's id if it has one that can be read.
 fn begin_reply(datagram: [u8], is_ok: Bool) -> json.Writer {
   id = parse_leniently(datagram).at("id").as_int() catch _ { none }

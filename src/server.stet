@@ -1,6 +1,7 @@
 // Receives datagrams, and sends each one's reply.
 import cores
 import net
+import queue
 import tasks
 import ./files { Active }
 import ./protocol
@@ -9,6 +10,8 @@ import ./protocol
 // down.
 const search_limits = tasks.Limits { cpu: :total(2s), memory: 256 << 20 }
 const max_searches = 8
+const max_waiting_searches = 256
+const max_lookups = 8
 
 data Datagram { sender: net.Peer, bytes: List<u8> }
 
@@ -44,13 +47,31 @@ fn handle(socket: net.Socket, request: Datagram) {
   _ = Udp.reply(socket, request.sender, reply)
 }
 
+// Searches have their own workers, so they can never take all of those that read the socket.
 // Returns true if it was canceled, and false if the socket failed.
 pub fn serve(socket: net.Socket) -> Bool {
-  tasks.workers<Datagram>(
-    max_tasks: max_searches,
-    limits: tasks.request_limits,
-    () => next_datagram(socket),
-    request => handle(socket, request),
+  queue.Queue<Datagram>.new(max_waiting_searches).with_handle(
+    searches => tasks.cancel_when(
+      () => tasks.workers<Datagram>(
+        max_tasks: max_lookups,
+        limits: tasks.request_limits,
+        () => next_datagram(socket),
+        request => {
+          if protocol.is_search(request.bytes) {
+            // If there's no room it's lost, like a datagram that finds the socket's buffer full.
+            _ = queue.try_put(searches, request)
+          } else {
+            handle(socket, request)
+          }
+        },
+      ),
+      () => tasks.workers<Datagram>(
+        max_tasks: max_searches,
+        limits: tasks.request_limits,
+        () => queue.pop(searches),
+        request => handle(socket, request),
+      ),
+    )
   )
   tasks.is_canceled()
 }
