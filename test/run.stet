@@ -33,11 +33,12 @@ fn base_dictionary() -> Text {
   json.encode(entries)
 }
 
-// Has 12 ways to write "common", and an absurd number for "costly".
+// Has 12 ways to write "common", an absurd number for "costly", and pages of boilerplate.
 fn personal_dictionary() -> Text {
   var entries = Map<Text, Text>()
   for n in 0..12 { entries["{stroke(n)}Z"] = "common" }
   for n in 0..word_count { entries["#{stroke(n)}"] = "costly" }
+  entries["SKWRUR"] = "juror ".repeat(4999) + "juror"
   json.encode(entries)
 }
 
@@ -126,6 +127,9 @@ fn main() {
   expect_reply(socket, translate("TA/A"), `"text":"pair4096"`)
   expect_reply(socket, write("w1 w0"), `"outlines":[]`)
   expect_reply(socket, check("A/TA"), `"capture_count":4097,`)
+
+  // She's warned before she replaces a long text.
+  expect_reply(socket, check("SKWRUR"), `"capture_count":1,`)
 
   // A burst of ordinary searches is answered in full.
   for _ in 0..100 {
