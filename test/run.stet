@@ -33,12 +33,26 @@ fn base_dictionary() -> Text {
   json.encode(entries)
 }
 
+// Ways to nearly fill a reply with captured text: how many entries, their word, and how many of it.
+const long_texts: List<(Int, Text, Size)> = [
+  (1, "a", 30_000),
+  (2, "juror", 5000),
+  (10, "so", 2000),
+  (100, "court", 80),
+]
+
 // Has 12 ways to write "common", an absurd number for "costly", and pages of boilerplate.
 fn personal_dictionary() -> Text {
   var entries = Map<Text, Text>()
   for n in 0..12 { entries["{stroke(n)}Z"] = "common" }
   for n in 0..word_count { entries["#{stroke(n)}"] = "costly" }
   entries["SKWRUR"] = "juror ".repeat(4999) + "juror"
+  for shape, (count, word, repeats) in long_texts {
+    for n in 0..count {
+      entries["S{stroke(shape)}/{stroke(n)}"] = "{word} ".repeat(repeats) + "{n}"
+    }
+  }
+
   json.encode(entries)
 }
 
@@ -128,8 +142,11 @@ fn main() {
   expect_reply(socket, write("w1 w0"), `"outlines":[]`)
   expect_reply(socket, check("A/TA"), `"capture_count":4097,`)
 
-  // She's warned before she replaces a long text.
+  // She's warned before she replaces or cuts long texts, if the reply has room for them.
   expect_reply(socket, check("SKWRUR"), `"capture_count":1,`)
+  for shape, (count, _, _) in long_texts {
+    expect_reply(socket, check("A/S{stroke(shape)}"), `"capture_count":` + "{count},")
+  }
 
   // A burst of ordinary searches is answered in full.
   for _ in 0..100 {
