@@ -16,6 +16,7 @@ pub type Dictionary {
   pub readonly layer: Layer,
   pub readonly texts: Map<Outline, Text> = Map(),
   pub readonly max_strokes: Size = 0,
+  pub readonly text_sizes: Set<Size> = Set(),
   by_text: Map<List<u8>, List<Outline>> = Map(),
   by_first_stroke: Map<Stroke, List<Outline>> = Map(),
   endings: Set<Outline> = Set(),
@@ -32,6 +33,7 @@ pub fn Dictionary.add(edit self, outline: [Stroke], text: Str) {
 
   @max_strokes = max(@max_strokes, outline.size)
   @texts.put(outline, text)
+  @text_sizes.add(text.size)
   @by_text.get_or_insert(text.bytes, []).push(outline)
   @by_first_stroke.get_or_insert(outline[0], []).push(outline)
   for start in 1..outline.size { @endings.add(outline[start..]) }

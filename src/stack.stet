@@ -71,6 +71,13 @@ pub fn Stack.outlines_for(self, text: [u8]) -> List<Outline> {
   }))
 }
 
+// Returns the size in bytes of each entry's text.
+pub fn Stack.text_sizes(self) -> Set<Size> {
+  var sizes = Set<Size>()
+  for dictionary in @dictionaries { sizes.add_all(dictionary.text_sizes) }
+  sizes
+}
+
 // Returns the strokes at the start of `strokes` that an entry which began earlier could take.
 pub fn Stack.exposed_strokes(self, strokes: [Stroke]) -> Outline {
   var exposed: Size = 0

@@ -15,6 +15,8 @@ pub spec fn writes(stack: Stack, outline: [Stroke], phrase: [u8]) -> Bool {
 pub fn suggest(stack: Stack, phrase: [u8], limit: Size) -> List<Outline> {
   claim every outline in result { writes(stack, outline, phrase) }
 
+  text_sizes = stack.text_sizes()
+
   // By the position of a word, the ways to write the phrase from there to its end.
   var ways_from = List.filled(phrase.size + 1, List<Outline>())
   for start in reverse 0..phrase.size + 1 {
@@ -22,7 +24,8 @@ pub fn suggest(stack: Stack, phrase: [u8], limit: Size) -> List<Outline> {
     invariant are_ways_to_write(stack, phrase, ways_from)
 
     if start == 0 or phrase[start - 1] == ' ' {
-      ways_from[start] = shortlist(stack, ways_starting_at(stack, phrase, start, ways_from), limit)
+      ways = ways_starting_at(stack, text_sizes, phrase, start, ways_from)
+      ways_from[start] = shortlist(stack, ways, limit)
     }
   }
 
@@ -42,8 +45,10 @@ spec fn are_ways_to_write(stack: Stack, phrase: [u8], ways_from: [List<Outline>]
 }
 
 // Tries each entry for the words at `start`, in front of each way to write what follows them.
+// Looking up every run of words would take cubic time, so it only tries those of an entry's size.
 fn ways_starting_at(
   stack: Stack,
+  text_sizes: Set<Size>,
   phrase: [u8],
   start: Size,
   ways_from: [List<Outline>],
@@ -52,11 +57,13 @@ fn ways_starting_at(
 
   claim every outline in result { writes(stack, outline, phrase[start..]) }
 
-  var ways = stack.outlines_for(phrase[start..])
-  for end in start..phrase.size {
+  rest_size = phrase[start..].size
+  var ways = if text_sizes.has(rest_size) { stack.outlines_for(phrase[start..]) } else { [] }
+  for size in text_sizes {
     invariant every outline in ways { writes(stack, outline, phrase[start..]) }
 
-    if phrase[end] != ' ' { continue }
+    if size >= rest_size or phrase[start + size] != ' ' { continue }
+    end = start + size
     prove phrase[start..] == phrase[start..end] + [' '] + phrase[end + 1..]
     for first in stack.outlines_for(phrase[start..end]) {
       invariant every outline in ways { writes(stack, outline, phrase[start..]) }
