@@ -92,3 +92,18 @@ test "a bad stroke's message ends with the reason, at any length" (start: Text) 
     }
   }
 }
+
+test "check takes the proposed text exactly as it's given" (drawn: Text) {
+  for text in [drawn[..], "it", " it", "it ", "It"] {
+    request = json.object().text("op", "check").text("outline", "T").text("text", text).finish()
+    reply = json.decode<CheckReply>(reply_to(stack_of(`{"T":"it"}`), request))
+    expect reply.capture_count == if text == "it" { 0 } else { 1 }
+    expect reply.captures.all(capture => capture.after == text)
+  }
+}
+
+test "a reply may have 65,507 bytes, and no more" {
+  start = `{"op":"normalize","outline":"` + "T/".repeat(32_741)
+  expect reply_to(Stack(), start + `T"}`).size == 65_507
+  expect reply_to(Stack(), start + `TA"}`).contains("too_large")
+}
