@@ -9,6 +9,10 @@
   text here, and entries are always joined by one space.
 - **Should the server save an entry that it has checked?** The spec only asks for the check, so the
   server never writes to a dictionary.
+- **Should an exact repeat, as in `{"T":"it","T":"it"}`, make a file bad?** It does here, though two
+  spellings of one outline with the same text are accepted. The alternative is to accept both.
+- **Is 200 words enough for `write`?** A longer phrase is refused, even if one entry has all of it.
+  The alternative is to leave only the limits on time and memory.
 
 ## Rules that must always hold
 1. Every outline that I'm offered for a phrase translates back to exactly that phrase.

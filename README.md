@@ -66,7 +66,8 @@ either hand is refused: `TS` may be `ST` or `T-S`.
 
 ## What's proved, and what's tested
 These are proved for any dictionaries, and for requests of any size. The proofs cover work that
-finishes, from the bytes of a request to the JSON of its reply.
+finishes, from the bytes of a request to the JSON of its reply. A `check` that ends in `too_costly`
+or `too_large` has no warnings, which doesn't mean that the entry is safe.
 
 - **Suggestions.** Every outline in a reply to `write`, as it's spelled there, translates back to
   exactly that phrase. A capture's `instead` translates to its `before` with the proposed entry in
@@ -80,8 +81,8 @@ finishes, from the bytes of a request to the JSON of its reply.
   character can mean two keys. It then has every key that was written, on the hand that those rules
   give, and no other but a digit's number bar. That includes `T`, `ST` and `*T`. The server's
   spelling of any outline reads back as that outline (src/stroke.stet). The rules share the table
-  of keys and the list of vowels with the code, so those are only tested, as is the reason that's
-  given for a refusal.
+  of keys, each key's bit and the list of vowels with the code, so those are only tested, as is the
+  reason that's given for a refusal.
 - **Translation.** Each piece is the longest match from the left, or else one stroke in steno. The
   text is the pieces' texts with a space between each two, whether or not it's complete. No stroke
   is lost, repeated or moved (src/translate.stet). Copying `pieces` into the reply is only tested.
@@ -95,8 +96,9 @@ finishes, from the bytes of a request to the JSON of its reply.
   (src/files.stet). It's only tested that a good file is accepted and becomes active, that the old
   dictionaries stay after a failure, and that the message names the entry.
 
-Also only tested: the flags, the socket, ids, defaults, error replies and limits. The limits on time
-and memory are enforced at run time, where a panic in a search becomes an `internal` error.
+Also only tested: the flags, the socket, ids, defaults, error replies, limits, and that lookups don't
+wait for searches. The limits on time and memory are enforced at run time, where a panic in a search
+becomes an `internal` error.
 
 src/model.tests compares translations, suggestions, warnings and replies with a plain model, on
 random dictionaries. src/stroke.tests reads all 8,388,607 strokes, and shuffled keys and digits.
