@@ -39,6 +39,6 @@
 - An entry that a proposal would cut in two is a capture even if its words come out the same, since
   its leftover strokes can join the next word. Those are listed last. Otherwise the fewest strokes
   come first, then sequences with a case or personal entry, then the fewest keys.
-- `normalize` and `translate` never wait for a search (`write` or `check`). Eight searches run at
-  once, and 256 more can wait. Any beyond those get no reply.
+- `normalize` and `translate` never wait for a search (`write` or `check`). Eight searches can be
+  under way, and 256 more can wait. Any beyond those get no reply.
 - A datagram that doesn't begin as a JSON object, or that has an `ok` member, gets no reply.

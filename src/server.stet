@@ -2,6 +2,7 @@
 import cores
 import net
 import queue
+import serving
 import tasks
 import ./files { Active }
 import ./protocol
@@ -13,23 +14,27 @@ const max_searches = 8
 const max_waiting_searches = 256
 const max_lookups = 8
 
-data Datagram { sender: net.Peer, bytes: List<u8> }
+data Datagram { sender: net.Peer, bytes: List<u8>, is_search: Bool }
 
 fn next_datagram(socket: net.Socket) -> tasks.Next<Datagram> {
   var bytes = List<u8>()
   match Udp.receive(socket, edit bytes, protocol.max_datagram_size) {
-    :ok(_, sender) => :ok(Datagram { sender, bytes })
+    :ok(_, sender) => :ok(Datagram { sender, bytes, is_search: protocol.is_search(bytes) })
     :refused | :timed_out => :not_yet
     :closed | :canceled | :malformed => :done
   }
 }
 
-// Works on another thread, so that a slow search doesn't hold up the lookups behind it. Returns
-// none if the server is stopping.
-fn reply_within_limits(request: [u8]) -> Text? {
+// A search runs on a helper thread. A lookup stays on this one, since searches may have all of the
+// helpers. Returns none if the server is stopping.
+fn reply_within_limits(request: [u8], is_search: Bool) -> Text? {
   stack = Active.current()
   tasks.isolated(limits: search_limits, () => {
-    cores.compute(() => protocol.reply_to(stack, request))
+    if is_search {
+      cores.compute(() => protocol.reply_to(stack, request))
+    } else {
+      serving.yielding(() => protocol.reply_to(stack, request))
+    }
   }) catch stop {
     match stop.reason {
       :cpu | :memory => protocol.refusal(request, :too_costly, "the search is too large")
@@ -41,7 +46,7 @@ fn reply_within_limits(request: [u8]) -> Text? {
 
 fn handle(socket: net.Socket, request: Datagram) {
   if not protocol.deserves_reply(request.bytes) { return }
-  reply = reply_within_limits(request.bytes) else return
+  reply = reply_within_limits(request.bytes, request.is_search) else return
 
   // No request changes anything, so a client whose reply is lost can just ask again.
   _ = Udp.reply(socket, request.sender, reply)
@@ -57,7 +62,7 @@ pub fn serve(socket: net.Socket) -> Bool {
         limits: tasks.request_limits,
         () => next_datagram(socket),
         request => {
-          if protocol.is_search(request.bytes) {
+          if request.is_search {
             // If there's no room it's lost, like a datagram that finds the socket's buffer full.
             _ = queue.try_put(searches, request)
           } else {
