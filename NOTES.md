@@ -1,33 +1,39 @@
 # Notes
 
 ## Open questions
-- **What makes a word sequence "familiar"?** The spec names no transcripts or phrase list. Here it
-  is any sequence that she can write today with the active dictionaries.
-- **Which wins, priority or length?** Here length does, as in Plover: a two-stroke base entry beats
-  a one-stroke case entry. Priority decides between entries for the same outline.
-- **Should formatting commands such as `{^ing}` be applied?** The spec has none, so they are plain
-  text here, and entries are always joined by one space.
-- **Should the server save an entry that it has checked?** The spec only asks for the check, so the
-  server never writes to a dictionary.
-- **Should an exact repeat, as in `{"T":"it","T":"it"}`, make a file bad?** It does here, though two
-  spellings of one outline with the same text are accepted. The alternative is to accept both.
-- **Is 200 words enough for `write`?** A longer phrase is refused, even if one entry has all of it.
-  The alternative is to leave only the limits on time and memory.
+- **Should a command be offered just to keep two entries apart?** If `KAT/HROG` is "catalog", then
+  `{>}` between them would write "cat log". It isn't offered: whether the remaining entries would do
+  is judged by their texts, and not by reading their strokes again.
+- **Can an entry with empty text be part of the `instead` for a bare command?** An empty entry and
+  then `{-|}` capitalizes as `{-|}` does, but leaves a second space. Here it can't.
 
 ## Rules that must always hold
-1. Every outline that I'm offered for a phrase translates back to exactly that phrase.
+1. Every outline that I'm offered for a phrase translates back to exactly that phrase, capitals
+   and spaces included.
 2. An entry that a higher dictionary hides is never used, and never suggested to me.
 3. A left-hand key is never taken for the right-hand key with the same letter, or the reverse.
 4. My strokes are read from the left, by the longest entry that fits, and none is lost.
-5. If a proposed entry would change anything that I can write today, I'm warned.
+5. If a proposed entry would change anything that I can write today, even one space or capital in a
+   neighboring word, I'm warned.
 6. A broken dictionary file never replaces a working one, and is never half loaded.
+7. An outline that I'm offered never disturbs the plain words around it. It may only join the first
+   if the phrase begins with ASCII punctuation, and change the second's case if it ends with some.
+   An `instead` does to them just what the captured strokes did.
 
 ## Other rules
+- Length beats priority: a two-stroke base entry beats a one-stroke case entry.
+- A word sequence is familiar if she can write it today with the active dictionaries.
 - In a stroke with no vowel or hyphen, the asterisk divides the hands. With no asterisk either, it
   has to be left-hand keys in steno order (`ST`), or have no S, T, P or R (`FG` is `-FG`).
 - A key on the wrong side (`TAK`), between vowels (`AKE`), repeated or in lower case is refused.
 - A digit is its key with the number bar. Replies spell it with `#` and the letter.
 - Text is compared byte for byte, so capitals and extra spaces count.
+- A command is the text between a `{` and the next `}`, with no `{` inside. A backslash escapes
+  nothing. Only spaces are dropped around plain text, and not tabs or line breaks.
+- `~|` with nothing after it is ordinary text, so `{^~|^}` prints `~|`.
+- An entry with empty text is a part, so it takes a space and uses up a waiting capital. Spaces
+  between commands aren't, so `{^} {-|}` is made only of commands.
+- A waiting `{>}` counts as changing the next word's case, as `{-|}` does.
 - Two spellings of one outline in a file have to have the same text, and one spelling can't appear
   twice, or the file is bad. The message names the file, and the entry or else the line.
 - A file has to be in UTF-8, and half of an escaped character (`\ud842` alone) makes it bad.
@@ -35,7 +41,8 @@
 - A bad or missing file at startup ends the server with exit code 2. Later it's logged, and all
   three dictionaries stay as they were until it's mended. SIGHUP reloads at once.
 - A capture is the shortest sequence that shows the clash, and never has an untranslated stroke
-  before the change. An entry whose text would be replaced is a capture too.
+  before the change. The proposed outline is a capture if its text would change, alone or between
+  any entries that there could be.
 - An entry that a proposal would cut in two is a capture even if its words come out the same, since
   its leftover strokes can join the next word. Those are listed last. Otherwise the fewest strokes
   come first, then sequences with a case or personal entry, then the fewest keys.
