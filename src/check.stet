@@ -1,6 +1,7 @@
 // What a proposed entry would do to the things that can be written today.
 part proofs/check
 
+import ./commands { steps_of }
 import ./dictionary { Dictionary, Layer }
 import ./stack { Entry, Stack }
 import ./stroke { Outline, Stroke, effort }
@@ -59,7 +60,7 @@ pub spec fn Proposal.clashes_with(self, stack: Stack, strokes: [Stroke]) -> Bool
   is_readable(stack, strokes)
     and not @is_hidden(stack)
     and if strokes == @outline {
-      meaning(stack, strokes) != @text.bytes
+      meaning(stack, strokes) != steps_of(@text)
     } else {
       @outline.is_prefix_of(strokes)
         and 0 < strokes.size - last_match(stack, strokes).size < @outline.size

@@ -9,3 +9,9 @@ pub fn stack_of(base: Str, personal: Str = `{}`, case: Str = `{}`) -> Stack {
   stack.add(dictionary.parse(:case, case))
   stack
 }
+
+// A base dictionary with each kind of formatting command.
+pub const with_commands = `{"KWRE":"yes","SEUR":"sir","-T":"the","WAUBG":"walk","TPHO":"no",`
+  + `"EUPB":"in","KW-BG":"{,}","TP-PL":"{.}","P-P":"{^.^}","-G":"{^ing}","*G":"{^ing}",`
+  + `"EUPBG":"ing","TPH":"{in^}","RE":"{re^}","KPA":"{-|}","TK-LS":"{^}","PHR":"Mr.{-|}",`
+  + `"KW-GS":"{~|\"^}","KR-GS":"{^~|\"}","A*":"{>}{&a}","PW*":"{>}{&b}","R-R":"{#Return}"}`

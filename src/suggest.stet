@@ -3,12 +3,15 @@
 // Joining each word's outline isn't enough, since a longer entry may match across the join:
 // KAT/HROG can be "catalog" and not "cat log". So outlines are built from the end of the phrase,
 // and an entry goes in front of one only if it's the longest match there.
+import ./format { at_start, printed }
 import ./stack { Stack }
 import ./stroke { Outline, Stroke, effort }
 import ./translate { is_readable, meaning, translate }
 
 pub spec fn writes(stack: Stack, outline: [Stroke], phrase: [u8]) -> Bool {
-  not outline.is_empty() and is_readable(stack, outline) and meaning(stack, outline) == phrase
+  not outline.is_empty()
+    and is_readable(stack, outline)
+    and printed(at_start, meaning(stack, outline)) == phrase
 }
 
 // Returns the easiest `limit` ways to write the phrase, easiest first.

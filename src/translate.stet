@@ -1,14 +1,20 @@
 // From strokes to text.
+import ./commands { Step, steps_of }
 import ./dictionary { Layer }
+import ./format { at_start, format, printed }
 import ./stack { Stack }
 import ./stroke { Outline, Stroke, spells }
 
-// The strokes that one entry took. A stroke that begins no entry has no layer, and its text is its
-// own spelling.
+// The strokes that one entry took, and its text as it's written. A stroke that begins no entry has
+// no layer, and its text is its own spelling.
 pub data Piece { outline: Outline, text: Text, layer: Layer? }
 
 // It's complete if an entry took every stroke.
-pub data Translation { text: Text, is_complete: Bool, pieces: List<Piece> }
+pub data Translation { text: Text, is_complete: Bool, pieces: List<Piece>, steps: List<Step> }
+
+pub fn Piece.steps(self) -> List<Step> {
+  if @layer is none { [:part(:steno, @text)] } else { steps_of(@text) }
+}
 
 // Whether taking the longest match, again and again from the left, uses up the strokes.
 pub spec fn is_readable(stack: Stack, strokes: [Stroke]) -> Bool {
@@ -18,15 +24,14 @@ pub spec fn is_readable(stack: Stack, strokes: [Stroke]) -> Bool {
   if size == 0 { strokes.is_empty() } else { is_readable(stack, strokes[size..]) }
 }
 
-// The texts of those matches, with a space between each two.
-pub spec fn meaning(stack: Stack, strokes: [Stroke]) -> [u8] {
+// The steps of those matches' entries.
+pub spec fn meaning(stack: Stack, strokes: [Stroke]) -> [Step] {
   decreases strokes.size
 
   size = stack.longest_match(strokes)
   if size == 0 { return [] }
   entry = stack.lookup(strokes[..size]) else return []
-  if size == strokes.size { return entry.text.bytes }
-  entry.text.bytes + [' '] + meaning(stack, strokes[size..])
+  steps_of(entry.text) + meaning(stack, strokes[size..])
 }
 
 // The strokes of the last of those matches.
@@ -82,7 +87,7 @@ fn first_piece(stack: Stack, strokes: [Stroke]) -> Piece {
 
 pub fn translate(stack: Stack, strokes: [Stroke]) -> Translation {
   claim result.is_complete == is_readable(stack, strokes)
-  claim if result.is_complete { result.text.bytes == meaning(stack, strokes) }
+  claim if result.is_complete { result.steps == meaning(stack, strokes) }
   claim if result.is_complete and not strokes.is_empty() {
     result.pieces.last() is some(last) and last.outline == last_match(stack, strokes)
   }
@@ -91,21 +96,20 @@ pub fn translate(stack: Stack, strokes: [Stroke]) -> Translation {
   claim result.pieces.flat_map(piece => piece.outline) == strokes
 
   // These hold even if some strokes have no entry.
-  claim result.text == result.pieces.map(piece => piece.text).join(" ")
+  claim result.text.bytes == printed(at_start, result.steps)
+  claim result.steps == result.pieces.flat_map(piece => piece.steps())
   claim result.is_complete == result.pieces.all(piece => piece.layer is not none)
   claim every i, piece in result.pieces {
     is_piece_at(stack, strokes, stroke_count(result.pieces[..i]), piece)
   }
 
-  var text = "", is_complete = true, pieces = List<Piece>(), rest = strokes
+  var steps = List<Step>(), is_complete = true, pieces = List<Piece>(), rest = strokes
   while not rest.is_empty() {
     invariant is_readable(stack, strokes) == (is_complete and is_readable(stack, rest))
-    invariant if is_complete { text.bytes + meaning(stack, rest) == meaning(stack, strokes) }
+    invariant if is_complete { steps + meaning(stack, rest) == meaning(stack, strokes) }
     invariant 0 <= stroke_count(pieces) <= strokes.size and rest == strokes[stroke_count(pieces)..]
     invariant is_complete == pieces.all(done => done.layer is not none)
-    invariant text.bytes
-      == pieces.map(done => done.text).join(" ")
-        + if pieces.is_empty() or rest.is_empty() { "" } else { " " }
+    invariant steps == pieces.flat_map(done => done.steps())
     invariant every i, done in pieces {
       is_piece_at(stack, strokes, stroke_count(pieces[..i]), done)
     }
@@ -120,11 +124,10 @@ pub fn translate(stack: Stack, strokes: [Stroke]) -> Translation {
 
     piece = first_piece(stack, rest)
     rest = rest[piece.outline.size..]
-    text.add(piece.text)
-    if not rest.is_empty() { text.push(' ') }
+    steps.append(piece.steps())
     if piece.layer is none { is_complete = false }
     pieces.push(piece)
   }
 
-  Translation { text, is_complete, pieces }
+  Translation { text: format(at_start, steps).text, is_complete, pieces, steps }
 }

@@ -1,4 +1,4 @@
-import ./helpers { stack_of }
+import ./helpers { stack_of, with_commands }
 import ./stroke { parse_outline }
 
 fn text_of(stack: Stack, written: Str) -> Text { translate(stack, parse_outline(written)).text }
@@ -25,4 +25,34 @@ test "strokes with no entry are spaced like words, and spelled in steno order" {
   expect text_of(stack, "-T") == "-T"
   expect text_of(stack, "T/RHOG/9/T") == "it HROG #-T it"
   expect text_of(stack, "KAT/KAT/HROG/KAT") == "KAT catalog KAT"
+}
+
+fn formatted(written: Str) -> Text { text_of(stack_of(with_commands), written) }
+
+test formatted {
+  "KWRE/KW-BG/SEUR/TP-PL/-T/RE/WAUBG/-G" => "yes, sir. The rewalking"
+  "-G"                                   => "ing"
+  "SEUR/TP-PL/KW-GS/TPHO/TP-PL/KR-GS/-T" => `sir. "No." The`
+  "PHR/A*/PW*/-T/R-R"                    => `Mr. ab the {#Return}`
+  "KPA/STKPW/-T"                         => "STKPW the"
+  "RE/STKPW/-G"                          => "reSTKPWing"
+  "A*/KPA/PW*/-G/A*"                     => "abing a"
+  "KPA/KW-BG/-T/RE"                      => ", the re"
+  "KPA/TK-LS"                            => ""
+}
+
+test "pieces show entries as they're written" {
+  stack = stack_of(with_commands)
+  expect translate(stack, parse_outline("WAUBG/-G")).pieces.map(piece => piece.text)
+    == ["walk", `{^ing}`]
+  expect not translate(stack, parse_outline("KPA/STKPW/-T")).is_complete
+}
+
+test "only English letters change case, but any part uses the command up" {
+  stack = stack_of(`{"KPA":"{-|}","HRO":"{>}","E":"été","O":"","T":"it","S":"SMITH","K":"{^~|s}"}`)
+  expect text_of(stack, "KPA/E/T") == "été it"
+  expect text_of(stack, "T/KPA/O/T") == "it  it"
+  expect text_of(stack, "KPA/HRO/S/HRO/KPA/T") == "sMITH It"
+  expect text_of(stack, "HRO/STKPW/S") == "STKPW SMITH"
+  expect text_of(stack, "T/KPA/K/T") == "its It"
 }

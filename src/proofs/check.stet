@@ -10,7 +10,7 @@ proof fn proposal_alone(proposal: Proposal, stack: Stack, changed: Stack) {
     == if proposal.is_hidden(stack) {
       meaning(stack, proposal.outline)
     } else {
-      proposal.text.bytes
+      steps_of(proposal.text)
     }
 }
 
@@ -90,10 +90,7 @@ proof fn cut_at_boundary(stack: Stack, strokes: [Stroke], at: Int, end: Int) {
   claim at <= end and is_boundary(stack, strokes, end)
   claim is_readable(stack, strokes[..end]) and is_readable(stack, strokes[end..])
   claim end - last_match(stack, strokes[..end]).size < at
-  claim if end < strokes.size {
-    meaning(stack, strokes)
-      == meaning(stack, strokes[..end]) + [' '] + meaning(stack, strokes[end..])
-  }
+  claim meaning(stack, strokes) == meaning(stack, strokes[..end]) + meaning(stack, strokes[end..])
 
   size = stack.longest_match(strokes)
   if size < at {
@@ -160,7 +157,7 @@ proof fn change_contains_clash(
     if proposal.clashes_with(stack, strokes[..end]) { return }
 
     // With no clash, the proposal stands in for whole entries and has their text.
-    prove end == size and meaning(stack, strokes[..size]) == proposal.text.bytes
+    prove end == size and meaning(stack, strokes[..size]) == steps_of(proposal.text)
   }
 
   warning_in_rest(stack, strokes, size, captures)
