@@ -3,6 +3,7 @@ part proofs/check
 
 import ./commands { steps_of }
 import ./dictionary { Dictionary, Layer }
+import ./format { are_alike, format_alike }
 import ./stack { Entry, Stack }
 import ./stroke { Outline, Stroke, effort }
 import ./translate { Piece, Translation, is_boundary, is_readable, last_match, meaning, translate }
@@ -54,13 +55,13 @@ pub fn Proposal.standing(self, stack: Stack) -> Standing {
   if entry.layer.is_above(@layer) { :hidden_by(entry) } else { :replaces(entry) }
 }
 
-// Whether she can write these strokes today, and the proposal would either give them another text
-// or end inside their last entry.
+// Whether she can write these strokes today, and the proposal would either end inside their last
+// entry or change the text, alone or between any entries that there could be.
 pub spec fn Proposal.clashes_with(self, stack: Stack, strokes: [Stroke]) -> Bool {
   is_readable(stack, strokes)
     and not @is_hidden(stack)
     and if strokes == @outline {
-      meaning(stack, strokes) != steps_of(@text)
+      not are_alike(meaning(stack, strokes), steps_of(@text))
     } else {
       @outline.is_prefix_of(strokes)
         and 0 < strokes.size - last_match(stack, strokes).size < @outline.size
@@ -177,7 +178,7 @@ fn overlapping_sequences(stack: Stack, outline: [Stroke]) -> Set<Outline> {
 fn Proposal.swallows(self, candidate: Capture) -> Bool {
   Capture { outline, before, after } = candidate
   if not before.is_complete { return false }
-  if outline == @outline { return before.text != after.text }
+  if outline == @outline { return not format_alike(before.steps, after.steps) }
 
   // An entry that would be cut in two counts even if these words come out the same, since its
   // leftover strokes can then join whatever she writes next.

@@ -1,4 +1,4 @@
-import ./helpers { stack_of }
+import ./helpers { stack_of, with_commands }
 import ./stroke { parse_outline }
 
 fn propose(written: Str, text: Str, layer: Layer = :personal) -> Proposal {
@@ -61,4 +61,29 @@ test "changed words come first, then the fewest strokes, her own entries and the
   )
   expect propose("KAT/HROG", "cat log").captures(stack).map(capture => capture.before.text)
     == ["cat Logan", "cat logged", "cat logs", "cat Loggan", "cat log the"]
+}
+
+test "an entry that formats just as its strokes do today captures nothing" {
+  stack = stack_of(with_commands)
+  expect propose("WAUBG/-G", "walking").warnings(stack).is_empty()
+  expect propose("TP-PL", `{^.}{-|}`).warnings(stack).is_empty()
+  expect propose("WAUBG/-G", "Woking").warnings(stack) == ["walking > Woking"]
+}
+
+test "an entry that would only change the words beside it is a capture" {
+  stack = stack_of(with_commands)
+  expect propose("-G", "ing").warnings(stack) == ["ing > ing"]
+  expect propose("RE", "re").warnings(stack) == ["re > re"]
+  expect propose("PHR", "Mr.").warnings(stack) == ["Mr. > Mr."]
+
+  // These only show after a waiting capital, or beside another letter.
+  expect propose("KW-GS", `{"^}`).warnings(stack) == [`" > "`]
+  expect propose("A*", `{&a}`).warnings(stack) == ["a > a"]
+  expect propose("A*", `{>}a`).warnings(stack) == ["a > a"]
+}
+
+test "a capture whose own text stays the same comes last" {
+  stack = stack_of(with_commands, personal: `{"-G/-S":"{^ings}"}`)
+  expect propose("WAUBG/-G", `walking{-|}`).warnings(stack)
+    == ["walkings > walking -S", "walking > walking"]
 }

@@ -81,3 +81,19 @@ pub fn format(start: Flow, steps: [Step]) -> Formatted {
 
   Formatted { text, flow }
 }
+
+// Whether one can stand for the other, alone or between any entries, without changing the text.
+pub spec fn are_alike(ours: [Step], theirs: [Step]) -> Bool {
+  every flow: Flow {
+    printed(flow, ours) == printed(flow, theirs)
+      and flow_after(flow, ours) == flow_after(flow, theirs)
+  }
+}
+
+pub fn format_alike(ours: [Step], theirs: [Step]) -> Bool {
+  claim result == are_alike(ours, theirs)
+
+  Gap.all.all(gap => Casing.all.all(casing => {
+    format(Flow { gap, casing }, ours) == format(Flow { gap, casing }, theirs)
+  }))
+}

@@ -1,5 +1,6 @@
 // Compares the searches with slow, plain ones, on random dictionaries. There are only three strokes
-// and two words, so entries often hide and overlap each other.
+// and two words, so entries often hide and overlap each other. These dictionaries have no
+// commands, and format_model.tests has those that do.
 import json
 import random
 import ./check { Proposal }
@@ -19,31 +20,31 @@ const strokes: List<Stroke> = [
   Stroke { bits: 0x8006 },
 ]
 
-const texts: List<Text> = ["a", "a", "b", "b", "a b", "b a", "a a", ""]
+const plain_texts: List<Text> = ["a", "a", "b", "b", "a b", "b a", "a a", ""]
 const phrases: List<Text> = ["a", "a b", "a  b", "b a a", "a a a", "a b a b", "b b a a b"]
 const highest_first: List<Layer> = [:case, :personal, :base]
 
-data Row { layer: Layer, outline: Outline, text: Text }
+pub data Row { layer: Layer, outline: Outline, text: Text }
 
-fn random_row(edit rng: random.Rng) -> Row {
+pub fn random_row(edit rng: random.Rng, texts: [Text] = plain_texts) -> Row {
   var outline = Outline()
   for _ in 0..[1, 1, 2, 2, 3][rng.below(5)] { outline.push(strokes[rng.below(3)]) }
 
   Row { layer: highest_first[rng.below(3)], outline, text: texts[rng.below(texts.size)] }
 }
 
-fn with_row(rows: [Row], row: Row) -> List<Row> {
+pub fn with_row(rows: [Row], row: Row) -> List<Row> {
   rows.filter(other => other.layer != row.layer or other.outline != row.outline) + [row]
 }
 
-fn random_rows(edit rng: random.Rng) -> List<Row> {
+pub fn random_rows(edit rng: random.Rng, texts: [Text] = plain_texts) -> List<Row> {
   var rows = List<Row>()
-  for _ in 0..rng.below(20) { rows = with_row(rows, random_row(edit rng)) }
+  for _ in 0..rng.below(20) { rows = with_row(rows, random_row(edit rng, texts)) }
 
   rows
 }
 
-fn stack_from(rows: [Row]) -> Stack {
+pub fn stack_from(rows: [Row]) -> Stack {
   var stack = Stack()
   for layer in highest_first {
     var dictionary = Dictionary(layer)
@@ -55,7 +56,7 @@ fn stack_from(rows: [Row]) -> Stack {
 }
 
 // Five strokes are enough for one entry to begin on the last stroke of another.
-fn every_outline() -> List<Outline> {
+pub fn every_outline() -> List<Outline> {
   var outlines: List<Outline> = [[]]
   for size in 0..5 {
     for shorter in outlines.filter(outline => outline.size == size) {
@@ -67,7 +68,7 @@ fn every_outline() -> List<Outline> {
 }
 
 // Returns the entries that the strokes are read as, or none if a stroke is left over.
-fn reading(rows: [Row], outline: [Stroke]) -> List<Row>? {
+pub fn reading(rows: [Row], outline: [Stroke]) -> List<Row>? {
   if outline.is_empty() { return [] }
   for size in reverse 1..=outline.size {
     for layer in highest_first {
@@ -84,7 +85,7 @@ fn reading(rows: [Row], outline: [Stroke]) -> List<Row>? {
 }
 
 // Like `reading`, but keeps a stroke that begins no entry as steno, and carries on.
-fn pieces_of(rows: [Row], outline: [Stroke]) -> List<Piece> {
+pub fn pieces_of(rows: [Row], outline: [Stroke]) -> List<Piece> {
   if outline.is_empty() { return [] }
   best = rows
     .filter(row => row.outline == outline.first_items(row.outline.size))
@@ -97,7 +98,7 @@ fn pieces_of(rows: [Row], outline: [Stroke]) -> List<Piece> {
   [first] + pieces_of(rows, outline[first.outline.size..])
 }
 
-fn steno(outline: [Stroke]) -> Text {
+pub fn steno(outline: [Stroke]) -> Text {
   outline.map(stroke => spellings[strokes.find(stroke) else panic("not a model stroke")]).join("/")
 }
 
@@ -200,7 +201,7 @@ test "every warning is true" (seed: u32) {
   }
 }
 
-fn ask(stack: Stack, take request: json.Writer) -> json.Doc {
+pub fn ask(stack: Stack, take request: json.Writer) -> json.Doc {
   json.parse(reply_to(stack, request.finish()))
 }
 
