@@ -9,6 +9,7 @@ pub data Flow { gap: Gap, casing: Casing }
 
 // Reading starts in mid-sentence, and nothing needs a space after it yet.
 pub const at_start = Flow { gap: :tight, casing: :unchanged }
+pub const after_word = Flow { gap: :space, casing: :unchanged }
 
 pub spec fn cased(casing: Casing, text: [u8]) -> [u8] {
   first = text.first() else return []

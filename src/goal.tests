@@ -1,0 +1,49 @@
+import ./commands { steps_of }
+
+fn Goal.accepts(self, entries: Str) -> Bool {
+  var progress = Progress {}
+  for entry in entries.split('/') {
+    next = @progress_after(progress, steps_of(entry)) else return false
+    if next.rank() <= progress.rank() { panic("an entry made no progress") }
+    progress = next
+  }
+
+  @is_reached(progress)
+}
+
+// The entries' texts have a slash between each two.
+fn may_write(phrase: Str, entries: Str) -> Bool { Goal { phrase }.accepts(entries) }
+
+test "the words on either side are only touched by punctuation" {
+  expect may_write(",", `{,}`) and may_write("a.", `a/{.}`) and may_write("a.", `a.{>}`)
+  expect not may_write("ing", `{^ing}`) and not may_write(" a", `{^ ^}/a`)
+  expect not may_write("a", `a{-|}`) and not may_write("a", `a{>}`)
+  expect not may_write("a.", `a/{^.^}`) and not may_write("", `{-|}`)
+  expect not may_write("«", `{^«}`)
+}
+
+test "punctuation is every printable ASCII character but letters, digits and the space" {
+  byte = u8(each(0..256))
+  expect is_punctuation(byte) == (' ' < byte < 127 and not byte.is_letter() and not byte.is_digit())
+}
+
+test "a bare command is only used where it's needed" {
+  expect may_write("ab", `a/{^}/b`) and may_write("A", `{-|}/a`) and may_write("a", `{>}/A`)
+  expect may_write("a. b", `a/{.}/{>}/b`)
+  expect not may_write("ab", `a/{^}/{^b}`) and not may_write("ab", `{&a}/{^}/{&b}`)
+  expect not may_write("A", `{-|}/A`) and not may_write("a", `{-|}/{>}a`)
+  expect not may_write(".", `{^}/.`) and not may_write(".", `./{-|}`)
+}
+
+test "a bare command's need can show after the parts that carry it" {
+  expect may_write("('A", `{-|}/{~|(^}/{~|'^}/a`)
+  expect not may_write("('1", `{-|}/{~|(^}/{~|'^}/1`)
+  expect not may_write("(A", `{>}/{~|(^}/{-|}/a`)
+  expect may_write("a(b", `a/{^}{-|}/{~|(^}/{>}/b`)
+}
+
+test "a bare command never follows another, and empty text is never joined" {
+  expect may_write("aB", `a/{^} {-|}/b`) and not may_write("aB", `a/{^}/{-|}/b`)
+  expect may_write("a  b", `a//b`) and may_write("a b", `a//{^b}`) and may_write("", "")
+  expect not may_write("a b", `{a^}//b`)
+}
