@@ -19,7 +19,7 @@ pub type Dictionary {
   pub readonly text_sizes: Set<Size> = Set(),
   by_text: Map<List<u8>, List<Outline>> = Map(),
   by_first_stroke: Map<Stroke, List<Outline>> = Map(),
-  endings: Set<Outline> = Set(),
+  strokes_before: Map<Outline, Set<Stroke>> = Map(),  // by the ending of an outline
 }
   claim every outline, _ in @texts { 1 <= outline.size <= @max_strokes }
   claim every outline, _ in @texts {
@@ -36,7 +36,9 @@ pub fn Dictionary.add(edit self, outline: [Stroke], text: Str) {
   @text_sizes.add(text.size)
   @by_text.get_or_insert(text.bytes, []).push(outline)
   @by_first_stroke.get_or_insert(outline[0], []).push(outline)
-  for start in 1..outline.size { @endings.add(outline[start..]) }
+  for start in 1..outline.size {
+    @strokes_before.get_or_insert(outline[start..], Set()).add(outline[start - 1])
+  }
 }
 
 pub fn Dictionary.outlines_for(self, text: [u8]) -> [Outline] { @by_text.get(text) else [] }
@@ -53,8 +55,11 @@ pub fn Dictionary.outlines_starting_with(self, strokes: [Stroke]) -> List<Outlin
   outlines.filter(outline => outline.first_items(strokes.size) == strokes)
 }
 
-// Whether a longer outline ends with these strokes.
-pub fn Dictionary.has_ending(self, strokes: [Stroke]) -> Bool { @endings.has(strokes) }
+// Whether an outline ends with one of the `preceding` strokes and then these.
+pub fn Dictionary.has_ending(self, preceding: Set<Stroke>, strokes: [Stroke]) -> Bool {
+  before = @strokes_before.get(strokes) else return false
+  before.has_any(preceding)
+}
 
 // Whether it has each of a file's entries, and nothing else.
 pub spec fn Dictionary.holds_exactly(self, entries: Map<Text, Text>) -> Bool {

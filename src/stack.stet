@@ -78,12 +78,13 @@ pub fn Stack.text_sizes(self) -> Set<Size> {
   sizes
 }
 
-// Returns the strokes at the start of `strokes` that an entry which began earlier could take.
-pub fn Stack.exposed_strokes(self, strokes: [Stroke]) -> Outline {
+// Returns the strokes at the start of `strokes` that an entry which began earlier could take, if
+// the stroke before them is one of `preceding`.
+pub fn Stack.exposed_strokes(self, preceding: Set<Stroke>, strokes: [Stroke]) -> Outline {
   var exposed: Size = 0
   for dictionary in @dictionaries {
     for size in exposed + 1..=min(strokes.size, dictionary.max_strokes) {
-      if dictionary.has_ending(strokes[..size]) { exposed = size }
+      if dictionary.has_ending(preceding, strokes[..size]) { exposed = size }
     }
   }
 

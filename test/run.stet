@@ -41,11 +41,18 @@ const long_texts: List<(Int, Text, Size)> = [
   (100, "court", 80),
 ]
 
-// Has 12 ways to write "common", an absurd number for "costly", and pages of boilerplate.
+// Has 12 ways to write "common", an absurd number for "many" and "costly", and pages of
+// boilerplate. Each outline for "costly" can clash with the word before it, so a search can't rule
+// any out.
 fn personal_dictionary() -> Text {
   var entries = Map<Text, Text>()
   for n in 0..12 { entries["{stroke(n)}Z"] = "common" }
-  for n in 0..word_count { entries["#{stroke(n)}"] = "costly" }
+  for n in 0..word_count {
+    entries["#{stroke(n)}Z"] = "many"
+    entries["#{stroke(n)}"] = "costly"
+    entries["#A/#{stroke(n)}"] = "clash"
+  }
+
   entries["SKWRUR"] = "juror ".repeat(4999) + "juror"
   for shape, (count, word, repeats) in long_texts {
     for n in 0..count {
@@ -161,6 +168,7 @@ fn main() {
   expect_reply(socket, translate("A/".repeat(1000) + "A"), `"complete":true`)
   expect_reply(socket, translate("A/".repeat(32_700) + "A"), "too_large")
   expect_reply(socket, write("common ".repeat(199) + "common"), "AZ/".repeat(199))
+  expect_reply(socket, write("many ".repeat(199) + "many", limit: 500), "too_large")
   expect_reply(socket, check("A/".repeat(32_700) + "TA"), "too_costly")
 
   // A lookup doesn't wait for slow searches that were sent before it.
