@@ -1,5 +1,7 @@
 // One dictionary, and its file format: a JSON object from outlines to texts, as Plover writes it.
 import json
+import ./commands { steps_of }
+import ./format { at_start, format }
 import ./stroke { Outline, Stroke, parse_outline, spell, spells_outline }
 
 // From the highest priority to the lowest.
@@ -12,12 +14,16 @@ pub fn Layer.is_above(self, other: Layer) -> Bool {
   Int(self) < Int(other)
 }
 
+// Texts are grouped by this many of their first bytes, so that a search needn't try every size.
+const opening_size = 4
+
+// An entry's folded text is what it prints alone, in lower case.
 pub type Dictionary {
   pub readonly layer: Layer,
   pub readonly texts: Map<Outline, Text> = Map(),
   pub readonly max_strokes: Size = 0,
-  pub readonly text_sizes: Set<Size> = Set(),
-  by_text: Map<List<u8>, List<Outline>> = Map(),
+  by_folded_text: Map<List<u8>, List<Outline>> = Map(),
+  sizes_by_opening: Map<u32, List<Size>> = Map(),
   by_first_stroke: Map<Stroke, List<Outline>> = Map(),
   strokes_before: Map<Outline, Set<Stroke>> = Map(),  // by the ending of an outline
 }
@@ -33,15 +39,29 @@ pub fn Dictionary.add(edit self, outline: [Stroke], text: Str) {
 
   @max_strokes = max(@max_strokes, outline.size)
   @texts.put(outline, text)
-  @text_sizes.add(text.size)
-  @by_text.get_or_insert(text.bytes, []).push(outline)
+  folded = format(at_start, steps_of(text)).text.lower_ascii().into_bytes()
+  if folded.be32(0) is some(opening) {
+    @sizes_by_opening.get_or_insert(opening, []).push_unique(folded.size)
+  }
+
+  @by_folded_text.get_or_insert(folded, []).push(outline)
   @by_first_stroke.get_or_insert(outline[0], []).push(outline)
   for start in 1..outline.size {
     @strokes_before.get_or_insert(outline[start..], Set()).add(outline[start - 1])
   }
 }
 
-pub fn Dictionary.outlines_for(self, text: [u8]) -> [Outline] { @by_text.get(text) else [] }
+// Adds the outline of each entry whose folded text is a prefix of this one.
+pub fn Dictionary.find_prefixes(self, folded: [u8], edit found: Set<Outline>) {
+  for size in 0..min(opening_size, folded.size + 1) {
+    found.extend(@by_folded_text.get(folded[..size]) else [])
+  }
+
+  opening = folded.be32(0) else return
+  for size in @sizes_by_opening.get(opening) else [] {
+    if size <= folded.size { found.extend(@by_folded_text.get(folded[..size]) else []) }
+  }
+}
 
 pub fn Dictionary.outlines_starting_with(self, strokes: [Stroke]) -> List<Outline> {
   require not strokes.is_empty()

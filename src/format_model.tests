@@ -1,10 +1,12 @@
 // Compares formatting with a slow, plain model of its rules, on random dictionaries with commands.
 import random
 import ./check { Proposal }
+import ./goal { Goal }
 import ./model {
   Row, every_outline, pieces_of, random_row, random_rows, reading, stack_from, with_row,
 }
-import ./stroke { Stroke }
+import ./stroke { Outline, Stroke }
+import ./suggest { suggest }
 import ./translate { translate }
 
 const texts: List<Text> = [
@@ -159,5 +161,92 @@ test "whatever a proposal would format differently contains one of its warnings"
         }
       }
     })
+  }
+}
+
+fn is_bare(entry: Str) -> Bool {
+  atoms(entry).all(atom => atom is `{^}` | `{^^}` | `{-|}` | `{>}`)
+}
+
+// What the entries make of a word on each side, with the second in either case.
+fn between_words(entries: [Text]) -> (Text, Text) {
+  (typeset(["x"] + entries + ["y"]), typeset(["x"] + entries + ["Y"]))
+}
+
+// Each result of `between_words` that write may give for a phrase.
+fn allowed_around(phrase: Str) -> List<(Text, Text)> {
+  var starts: List<Text> = ["x "], ends: List<(Text, Text)> = [(" y", " Y")]
+  if phrase.starts_with(".") or phrase.starts_with(",") { starts.push("x") }
+  if phrase.ends_with(".") or phrase.ends_with(",") { ends.append([(" Y", " Y"), (" y", " y")]) }
+  starts.flat_map(start => ends.map(end => (start + phrase + end.0, start + phrase + end.1)))
+}
+
+// Returns each run of entries that extends this one and gives the phrase, whatever it does to the
+// words around it and whether or not its strokes read back.
+fn attempts(visible: [Row], phrase: Str, run: [Row]) -> List<List<Row>> {
+  entries = run.map(row => row.text)
+  text = typeset(entries)
+  if not phrase.starts_with(text) { return [] }
+  var found = List<List<Row>>()
+  if text == phrase and not run.is_empty() { found.push(run) }
+  for row in visible {
+    if is_bare(row.text) and entries.last() is some(last) and is_bare(last) { continue }
+    if row.text == "" and typeset(["x"] + entries + [""]) == typeset(["x"] + entries) { continue }
+    found.append(attempts(visible, phrase, run + [row]))
+  }
+
+  found
+}
+
+fn working_outlines(rows: [Row], phrase: Str, allowed: [(Text, Text)]) -> List<Outline> {
+  var outlines = List<Outline>()
+  for run in attempts(rows.filter(row => reading(rows, row.outline) == [row]), phrase, []) {
+    entries = run.map(row => row.text)
+    outline = run.flat_map(row => row.outline)
+    has_needless_entry = any i, entry in entries {
+      is_bare(entry) and would_do(entries[..i] + entries[i + 1..], phrase, allowed)
+    }
+
+    if would_do(entries, phrase, allowed)
+        and not has_needless_entry
+        and reading(rows, outline) == run {
+      outlines.push(outline)
+    }
+  }
+
+  outlines.sorted_by(
+    outline => (outline.size, outline.sum(stroke => stroke.bits.count_ones()), outline[..])
+  )
+}
+
+fn would_do(entries: [Text], phrase: Str, allowed: [(Text, Text)]) -> Bool {
+  typeset(entries) == phrase and allowed.has(between_words(entries))
+}
+
+// Three strokes leave few entries that can be written together, so here each text has its own.
+fn roomy_rows(edit rng: random.Rng) -> List<Row> {
+  List.filled_by(10, i => Row {
+    layer: :base,
+    outline: [Stroke { bits: u32(i + 1) }],
+    text: texts[rng.below(texts.size)],
+  })
+}
+
+// The model tries every run of entries, so it's only quick for a phrase of a few bytes.
+const max_phrase_size = 4
+
+test "with commands, the suggestions are the easiest of all the outlines that may be offered" (
+  seed: u32,
+) {
+  var rng = random.new(seed)
+  rows = if each(false, true) { roomy_rows(edit rng) } else { random_rows(edit rng, texts) }
+  stack = stack_from(rows)
+  for _ in 0..8 {
+    drawn = List.filled_by(1 + rng.below(4), _ => rng.choice(rows)?.text else "a")
+    phrase = typeset(drawn).first_bytes(max_phrase_size)
+    working = working_outlines(rows, phrase, allowed_around(phrase))
+    for limit in [1, 2, 500] {
+      expect suggest(stack, Goal { phrase }, limit) == working.first_items(limit)
+    }
   }
 }

@@ -5,6 +5,7 @@ import json
 import random
 import ./check { Proposal }
 import ./dictionary { Dictionary, Layer }
+import ./goal { Goal }
 import ./protocol { reply_to }
 import ./stack { Stack }
 import ./stroke { Outline, Stroke, parse_outline }
@@ -157,7 +158,7 @@ test "the suggestions are the easiest of all the outlines that work" (seed: u32)
   for phrase in phrases {
     working = working_outlines(rows, phrase)
     for limit in [1, 2, 500] {
-      expect suggest(stack, phrase, limit) == working.first_items(limit)
+      expect suggest(stack, Goal { phrase }, limit) == working.first_items(limit)
     }
   }
 }

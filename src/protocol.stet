@@ -2,6 +2,7 @@
 import json { Json }
 import ./check { Capture, Proposal }
 import ./dictionary { Layer }
+import ./goal { Goal }
 import ./stack { Entry, Stack }
 import ./stroke { Outline, outline_reads_back, parse_outline, spell, spells_outline }
 import ./suggest { suggest, writes }
@@ -111,18 +112,18 @@ fn too_large(datagram: [u8]) -> Text {
   refusal(datagram, :too_large, "the reply wouldn't fit in a datagram, so ask for less")
 }
 
-// Whether an outline, as it's written in a reply, translates to exactly this phrase.
-pub spec fn reads_back(stack: Stack, written: [u8], phrase: [u8]) -> Bool {
+// Whether an outline, as it's written in a reply, writes the phrase as the goal asks.
+pub spec fn reads_back(stack: Stack, written: [u8], goal: Goal) -> Bool {
   any outline: Outline {
-    spells_outline(written, outline) and writes(stack, outline, phrase)
+    spells_outline(written, outline) and writes(stack, outline, goal)
   }
 }
 
-pub proof fn offers_translate_back(stack: Stack, written: Str, phrase: Str) {
-  require reads_back(stack, written, phrase)
+pub proof fn offers_translate_back(stack: Stack, written: Str, goal: Goal) {
+  require reads_back(stack, written, goal)
 
   claim translate(stack, parse_outline(written)).is_complete
-  claim translate(stack, parse_outline(written)).text == phrase
+  claim translate(stack, parse_outline(written)).text == goal.phrase
 
   prove every outline: Outline {
     if spells_outline(written, outline) { parse_outline(written) == outline }
@@ -198,15 +199,15 @@ fn answer_translate(stack: Stack, query: OutlineQuery) -> TranslateReply {
 }
 
 fn answer_write(stack: Stack, query: PhraseQuery) -> WriteReply {
-  claim every written in result.outlines { reads_back(stack, written, query.text) }
+  claim every written in result.outlines { reads_back(stack, written, Goal { phrase: query.text }) }
 
-  WriteReply { id: query.id, outlines: offers(stack, query.text, query.limit) }
+  WriteReply { id: query.id, outlines: offers(stack, Goal { phrase: query.text }, query.limit) }
 }
 
-fn offers(stack: Stack, phrase: Str, limit: Size) -> List<Text> {
-  claim every written in result { reads_back(stack, written, phrase) }
+fn offers(stack: Stack, goal: Goal, limit: Size) -> List<Text> {
+  claim every written in result { reads_back(stack, written, goal) }
 
-  suggest(stack, phrase, limit).map(outline => spell(outline))
+  suggest(stack, goal, limit).map(outline => spell(outline))
 }
 
 fn ProposalQuery.proposal(self) -> Proposal {
@@ -242,7 +243,11 @@ spec fn CaptureReply.reports(self, capture: Capture, changed: Stack) -> Bool {
   spells_outline(@outline, capture.outline)
     and @before == capture.before.text
     and @after == capture.after.text
-    and if @instead is some(written) { reads_back(changed, written, @before) } else { true }
+    and if @instead is some(written) {
+      reads_back(changed, written, Goal { phrase: @before })
+    } else {
+      true
+    }
 }
 
 fn entry_reply(entry: Entry) -> EntryReply {
@@ -254,7 +259,7 @@ fn capture_reply(changed: Stack, capture: Capture) -> CaptureReply {
     outline: spell(capture.outline),
     before: capture.before.text,
     after: capture.after.text,
-    instead: offers(changed, capture.before.text, 1).first(),
+    instead: offers(changed, Goal { phrase: capture.before.text }, 1).first(),
   }
 }
 

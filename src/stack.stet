@@ -60,24 +60,6 @@ pub fn Stack.longest_match(self, strokes: [Stroke]) -> Size {
   longest
 }
 
-// Returns the outline of each entry for exactly this text, apart from those that are hidden.
-pub fn Stack.outlines_for(self, text: [u8]) -> List<Outline> {
-  claim every outline in result {
-    not outline.is_empty() and @lookup(outline) is some(entry) and entry.text.bytes == text
-  }
-
-  @dictionaries.flat_map(dictionary => dictionary.outlines_for(text).filter(outline => {
-    @lookup(outline) is some(entry) and entry.layer == dictionary.layer and entry.text.bytes == text
-  }))
-}
-
-// Returns the size in bytes of each entry's text.
-pub fn Stack.text_sizes(self) -> Set<Size> {
-  var sizes = Set<Size>()
-  for dictionary in @dictionaries { sizes.add_all(dictionary.text_sizes) }
-  sizes
-}
-
 // Returns the strokes at the start of `strokes` that an entry which began earlier could take, if
 // the stroke before them is one of `preceding`.
 pub fn Stack.exposed_strokes(self, preceding: Set<Stroke>, strokes: [Stroke]) -> Outline {

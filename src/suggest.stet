@@ -1,48 +1,91 @@
 // From text to strokes.
-import ./format { at_start, printed }
+//
+// The search first goes forward through the phrase, to find where each entry's text can lead. It
+// then comes back from the end, and puts the entries' outlines together.
+import ./commands { Step, steps_of }
+import ./goal { Goal, Place, Progress }
 import ./stack { Stack }
 import ./stroke { Outline, Stroke }
 import ./translate { is_readable, meaning, translate }
 import ./ways { Branch, Way, easiest_ways, finished, outline_of }
 
-pub spec fn writes(stack: Stack, outline: [Stroke], phrase: [u8]) -> Bool {
+pub spec fn writes(stack: Stack, outline: [Stroke], goal: Goal) -> Bool {
   not outline.is_empty()
     and is_readable(stack, outline)
-    and printed(at_start, meaning(stack, outline)) == phrase
+    and goal.is_met_from(Place {}, meaning(stack, outline))
 }
 
-// Returns the easiest `limit` ways to write the phrase, easiest first.
-pub fn suggest(stack: Stack, phrase: [u8], limit: Size) -> List<Outline> {
-  claim every outline in result { writes(stack, outline, phrase) }
+// Returns the easiest `limit` ways to write the goal's phrase, easiest first.
+pub fn suggest(stack: Stack, goal: Goal, limit: Size) -> List<Outline> {
+  claim every outline in result { writes(stack, outline, goal) }
 
-  // These are by the position of a word. The end counts as one, as if a space came before it.
-  end = phrase.size + 1
-  var branches = List.filled(end + 1, List<Branch>())
-  var preceding = List.filled(end + 1, Set<Stroke>())
-  text_sizes = stack.text_sizes()
-  for start in 0..end {
-    if start > 0 and preceding[start].is_empty() { continue }
-    for size in text_sizes {
-      to = start + size + 1
-      if to > end or (to < end and phrase[to - 1] != ' ') { continue }
-      for first in stack.outlines_for(phrase[start..to - 1]) {
-        preceding[to].add(first[first.size - 1])
-        branches[start].push(Branch { first, to })
-      }
+  stops = explore(stack, goal)
+  var ways_from = List.filled(stops.size, List<Frozen<Way>>())
+  for at in reverse List.filled_by(stops.size, i => i).sorted_by(i => stops[i].progress.rank()) {
+    Stop { progress, preceding, branches } = stops[at]
+    ways_from[at] = if goal.is_reached(progress) {
+      [finished()]
+    } else {
+      easiest_ways(stack, preceding, branches, ways_from, limit)
     }
-  }
-
-  var ways_from = List.filled(end + 1, List<Frozen<Way>>())
-  ways_from[end].push(finished())
-  for start in reverse 0..end {
-    ways_from[start] = easiest_ways(stack, preceding[start], branches[start], ways_from, limit)
   }
 
   ways_from[0].map(way => outline_of(way))
 }
 
-pub proof fn suggestions_translate_back(stack: Stack, phrase: Str, limit: Size) {
-  claim every outline in suggest(stack, phrase, limit) {
-    translate(stack, outline).is_complete and translate(stack, outline).text == phrase
+pub proof fn suggestions_translate_back(stack: Stack, goal: Goal, limit: Size) {
+  claim every outline in suggest(stack, goal, limit) {
+    translate(stack, outline).is_complete and translate(stack, outline).text == goal.phrase
   }
+}
+
+// A point that some entries get to, with their last strokes, and the entries that can come next.
+data Stop { progress: Progress, preceding: Set<Stroke> = Set(), branches: List<Branch> = [] }
+
+// Returns every stop. The first is the start of the phrase.
+fn explore(stack: Stack, goal: Goal) -> List<Stop> {
+  var stops: List<Stop> = [Stop { progress: Progress {} }], numbers = Map<Progress, Size>()
+  var candidates_by_place = Map<Size, List<Candidate>>(), done = 0
+  folded = goal.phrase.lower_ascii()
+  while done < stops.size {
+    progress = stops[done].progress
+    at = progress.place.at
+    for candidate in candidates_by_place.get_or_insert_by(
+      at,
+      () => candidates(stack, folded.bytes[at..]),
+    ) {
+      next = goal.progress_after(progress, candidate.steps) else continue
+      to = numbers.get_or_insert(next, stops.size)
+      if to == stops.size { stops.push(Stop { progress: next }) }
+      for first in candidate.outlines {
+        stops[to].preceding.add(first[first.size - 1])
+        stops[done].branches.push(Branch { first, to })
+      }
+    }
+
+    done += 1
+  }
+
+  stops
+}
+
+// An entry's text, and every outline that has it.
+data Candidate { steps: List<Step>, outlines: List<Outline> }
+
+// Returns the entries that could print the start of this text, or what follows a space there.
+fn candidates(stack: Stack, folded: [u8]) -> List<Candidate> {
+  var outlines = Set<Outline>()
+  for dictionary in stack.dictionaries {
+    dictionary.find_prefixes(folded, edit outlines)
+    if folded.strip_prefix(" ") is some(word) { dictionary.find_prefixes(word, edit outlines) }
+  }
+
+  // Only the visible entry's text counts, whichever dictionary the outline was found in.
+  var by_text = Map<Text, List<Outline>>()
+  for outline in outlines {
+    entry = stack.lookup(outline) else panic("an outline in a dictionary has an entry")
+    by_text.get_or_insert(entry.text, []).push(outline)
+  }
+
+  by_text.map((text, its_outlines) => Candidate { steps: steps_of(text), outlines: its_outlines })
 }

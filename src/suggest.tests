@@ -1,8 +1,8 @@
-import ./helpers { stack_of }
+import ./helpers { stack_of, with_commands }
 import ./stroke { spell }
 
 fn offered(stack: Stack, phrase: Str, limit: Size = 10) -> List<Text> {
-  suggest(stack, phrase, limit).map(outline => spell(outline))
+  suggest(stack, Goal { phrase }, limit).map(outline => spell(outline))
 }
 
 test "the fewest strokes come first, and then the fewest keys" {
@@ -41,4 +41,33 @@ test "a harder ending is found however long the entry that the easiest one clash
     case: `{"` + start + `HROG":"catalog"}`,
   )
   expect offered(stack, "cat " + "a ".repeat(between) + "log", limit: 1) == ["{start}HRO*G"]
+}
+
+fn offered_with_commands(phrase: Str) -> List<Text> { offered(stack_of(with_commands), phrase) }
+
+test offered_with_commands {
+  "walking"   => ["WAUBG/-G", "WAUBG/*G", "WAUBG/TK-LS/EUPBG"]
+  "ing"       => ["EUPBG"]
+  "in"        => ["EUPB"]
+  "ab"        => ["A*/PW*"]
+  "Yes, sir." => ["KPA/KWRE/KW-BG/SEUR/TP-PL"]
+  "Mr. Walk"  => ["PHR/WAUBG"]
+  "Mr. walk"  => []
+  ","         => ["KW-BG"]
+  `"No`       => ["KPA/KW-GS/TPHO", "KW-GS/KPA/TPHO", "KPA/KR-GS/TK-LS/TPHO"]
+  `{#Return}` => ["R-R"]
+  `{^ing}`    => []
+  ""          => []
+}
+
+test "a command that's hidden, or that a longer entry would take, isn't offered" {
+  stack = stack_of(with_commands, case: `{"WAUBG/-G":"Woking","KPA":"Kappa"}`)
+  expect offered(stack, "walking") == ["WAUBG/*G", "WAUBG/TK-LS/EUPBG"]
+  expect offered(stack, "The").is_empty()
+}
+
+test "text that isn't ASCII is matched whole, and keeps its case" {
+  stack = stack_of(`{"KAF":"caf","E":"{^é}","TE":"été","KPA":"{-|}"}`)
+  expect offered(stack, "Café été") == ["KPA/KAF/E/TE"]
+  expect offered(stack, each("Été", "cafè")).is_empty()
 }
