@@ -1,11 +1,12 @@
 // Compares formatting with a slow, plain model of its rules, on random dictionaries with commands.
+import json
 import random
 import ./check { Proposal }
-import ./goal { Goal }
+import ./goal { Goal, edges_of }
 import ./model {
-  Row, every_outline, pieces_of, random_row, random_rows, reading, stack_from, with_row,
+  Row, ask, every_outline, pieces_of, random_row, random_rows, reading, stack_from, steno, with_row,
 }
-import ./stroke { Outline, Stroke }
+import ./stroke { Outline, Stroke, parse_outline }
 import ./suggest { suggest }
 import ./translate { translate }
 
@@ -81,13 +82,15 @@ fn Page.add_atom(edit self, atom: Str) {
   }
 }
 
-fn typeset(entries: [Text]) -> Text {
-  var page = Page {}
+fn typeset(entries: [Text]) -> Text { page_of(entries).text }
+
+fn page_of(entries: [Text], take start: Page = Page {}) -> Page {
+  var page = start
   for entry in entries {
     for atom in atoms(entry) { page.add_atom(atom) }
   }
 
-  page.text
+  page
 }
 
 // Steno is in capitals already, so `{-|}` stands in for a case that never changes.
@@ -168,50 +171,64 @@ fn is_bare(entry: Str) -> Bool {
   atoms(entry).all(atom => atom is `{^}` | `{^^}` | `{-|}` | `{>}`)
 }
 
-// What the entries make of a word on each side, with the second in either case.
-fn between_words(entries: [Text]) -> (Text, Text) {
-  (typeset(["x"] + entries + ["y"]), typeset(["x"] + entries + ["Y"]))
+// What some entries make of a word on each side, with the second in either case. The texts can't
+// show that the second is joined to an empty part.
+data Around { lower: Text, upper: Text, joins_second: Bool = false }
+
+fn between_words(entries: [Text]) -> Around {
+  Around {
+    lower: typeset(["x"] + entries + ["y"]),
+    upper: typeset(["x"] + entries + ["Y"]),
+    joins_second: typeset(["x"] + entries + [""]) == typeset(["x"] + entries),
+  }
 }
 
 // Each result of `between_words` that write may give for a phrase.
-fn allowed_around(phrase: Str) -> List<(Text, Text)> {
+fn allowed_around(phrase: Str) -> List<Around> {
   var starts: List<Text> = ["x "], ends: List<(Text, Text)> = [(" y", " Y")]
   if phrase.starts_with(".") or phrase.starts_with(",") { starts.push("x") }
   if phrase.ends_with(".") or phrase.ends_with(",") { ends.append([(" Y", " Y"), (" y", " y")]) }
-  starts.flat_map(start => ends.map(end => (start + phrase + end.0, start + phrase + end.1)))
+  starts.flat_map(start => ends.map(end => Around {
+    lower: start + phrase + end.0,
+    upper: start + phrase + end.1,
+  }))
+}
+
+// Whether the bare entry before the last has left no trace, so that nothing later could need it.
+fn has_idle_entry(entries: [Text]) -> Bool {
+  [.., bare, last] = entries else return false
+  others = entries[..entries.size - 2] + [last]
+  is_bare(bare) and page_of(["x"] + others) == page_of(["x"] + entries)
 }
 
 // Returns each run of entries that extends this one and gives the phrase, whatever it does to the
-// words around it and whether or not its strokes read back.
-fn attempts(visible: [Row], phrase: Str, run: [Row]) -> List<List<Row>> {
+// words around it. `page` is what the run has written.
+fn attempts(rows: [Row], phrase: Str, run: [Row], page: Page) -> List<List<Row>> {
   entries = run.map(row => row.text)
-  text = typeset(entries)
-  if not phrase.starts_with(text) { return [] }
+  if has_idle_entry(entries) or reading(rows, run.flat_map(row => row.outline)) != run { return [] }
   var found = List<List<Row>>()
-  if text == phrase and not run.is_empty() { found.push(run) }
-  for row in visible {
-    if is_bare(row.text) and entries.last() is some(last) and is_bare(last) { continue }
-    if row.text == "" and typeset(["x"] + entries + [""]) == typeset(["x"] + entries) { continue }
-    found.append(attempts(visible, phrase, run + [row]))
+  if page.text == phrase and not run.is_empty() { found.push(run) }
+  for row in rows {
+    next = page_of([row.text], page)
+    if not phrase.starts_with(next.text) { continue }
+    if entries.last() is some(last) and is_bare(last) and is_bare(row.text) { continue }
+    if row.text == "" and between_words(entries).joins_second { continue }
+    found.append(attempts(rows, phrase, run + [row], next))
   }
 
   found
 }
 
-fn working_outlines(rows: [Row], phrase: Str, allowed: [(Text, Text)]) -> List<Outline> {
+fn working_outlines(rows: [Row], phrase: Str, allowed: [Around]) -> List<Outline> {
   var outlines = List<Outline>()
-  for run in attempts(rows.filter(row => reading(rows, row.outline) == [row]), phrase, []) {
+  for run in attempts(rows, phrase, [], Page {}) {
     entries = run.map(row => row.text)
-    outline = run.flat_map(row => row.outline)
+    if not would_do(entries, phrase, allowed) { continue }
     has_needless_entry = any i, entry in entries {
       is_bare(entry) and would_do(entries[..i] + entries[i + 1..], phrase, allowed)
     }
 
-    if would_do(entries, phrase, allowed)
-        and not has_needless_entry
-        and reading(rows, outline) == run {
-      outlines.push(outline)
-    }
+    if not has_needless_entry { outlines.push(run.flat_map(row => row.outline)) }
   }
 
   outlines.sorted_by(
@@ -219,7 +236,7 @@ fn working_outlines(rows: [Row], phrase: Str, allowed: [(Text, Text)]) -> List<O
   )
 }
 
-fn would_do(entries: [Text], phrase: Str, allowed: [(Text, Text)]) -> Bool {
+fn would_do(entries: [Text], phrase: Str, allowed: [Around]) -> Bool {
   typeset(entries) == phrase and allowed.has(between_words(entries))
 }
 
@@ -247,6 +264,43 @@ test "with commands, the suggestions are the easiest of all the outlines that ma
     working = working_outlines(rows, phrase, allowed_around(phrase))
     for limit in [1, 2, 500] {
       expect suggest(stack, Goal { phrase }, limit) == working.first_items(limit)
+    }
+  }
+}
+
+test "with a captured outline's edges, the suggestions are the easiest that keep them" (seed: u32) {
+  var rng = random.new(seed)
+  rows = roomy_rows(edit rng)
+  stack = stack_from(rows)
+  for _ in 0..8 {
+    captured = List.filled_by(1 + rng.below(3), _ => rows[rng.below(rows.size)])
+    before = translate(stack, captured.flat_map(row => row.outline))
+    if before.text.size > max_phrase_size { continue }
+    expect suggest(stack, Goal { phrase: before.text, edges: edges_of(before.steps) }, 500)
+      == working_outlines(rows, before.text, [between_words(captured.map(row => row.text))])
+        .first_items(500)
+  }
+}
+
+test "with commands, a reply's `instead` is the model's" (seed: u32) {
+  var rng = random.new(seed)
+  rows = random_rows(edit rng, texts)
+  for _ in 0..5 {
+    row = random_row(edit rng, texts)
+    request = json.object()
+      .text("op", "check")
+      .text("outline", steno(row.outline))
+      .text("text", row.text)
+      .put("dictionary", row.layer)
+    reply = ask(stack_from(rows), request)
+    for capture in reply.at("captures").items() {
+      entries = entries_of(rows, parse_outline(capture.at("outline").text()))
+        else panic("a capture can be written today")
+      before = typeset(entries)
+      expect capture.at("before").text() == before
+      if before.size > max_phrase_size { continue }
+      working = working_outlines(with_row(rows, row), before, [between_words(entries)])
+      expect capture.at("instead").opt_text() == working.first().map(easiest => steno(easiest))
     }
   }
 }

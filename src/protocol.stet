@@ -2,7 +2,7 @@
 import json { Json }
 import ./check { Capture, Proposal }
 import ./dictionary { Layer }
-import ./goal { Goal }
+import ./goal { Goal, edges_of }
 import ./stack { Entry, Stack }
 import ./stroke { Outline, outline_reads_back, parse_outline, spell, spells_outline }
 import ./suggest { suggest, writes }
@@ -65,7 +65,8 @@ data CheckReply is Json {
 data PieceReply is Json { outline: Text, text: Text, dictionary: Layer? }
 data EntryReply is Json { text: Text, dictionary: Layer }
 
-// `instead` is the easiest way that would be left to write the captured words.
+// `instead` is the easiest way that would be left to write the captured words, with the same
+// effect on the words around them.
 data CaptureReply is Json { outline: Text, before: Text, after: Text, instead: Text? }
 
 pub type ErrorCode = bad_request | bad_stroke | too_large | too_costly | internal
@@ -238,13 +239,13 @@ fn answer_check(stack: Stack, query: ProposalQuery) -> CheckReply {
   }
 }
 
-// `instead` has to read back with the proposed entry in place.
+// `instead` has to read back with the proposed entry in place, and keep the captured edges.
 spec fn CaptureReply.reports(self, capture: Capture, changed: Stack) -> Bool {
   spells_outline(@outline, capture.outline)
     and @before == capture.before.text
     and @after == capture.after.text
     and if @instead is some(written) {
-      reads_back(changed, written, Goal { phrase: @before })
+      reads_back(changed, written, Goal { phrase: @before, edges: edges_of(capture.before.steps) })
     } else {
       true
     }
@@ -255,11 +256,12 @@ fn entry_reply(entry: Entry) -> EntryReply {
 }
 
 fn capture_reply(changed: Stack, capture: Capture) -> CaptureReply {
+  goal = Goal { phrase: capture.before.text, edges: edges_of(capture.before.steps) }
   CaptureReply {
     outline: spell(capture.outline),
     before: capture.before.text,
     after: capture.after.text,
-    instead: offers(changed, Goal { phrase: capture.before.text }, 1).first(),
+    instead: offers(changed, goal, 1).first(),
   }
 }
 

@@ -1,4 +1,4 @@
-import ./helpers { stack_of }
+import ./helpers { stack_of, with_commands }
 
 test "any text in a request gets a well-formed reply, which gets none itself" (
   outline: Text,
@@ -106,4 +106,33 @@ test "a reply may have 65,507 bytes, and no more" {
   start = `{"op":"normalize","outline":"` + "T/".repeat(32_741)
   expect reply_to(Stack(), start + `T"}`).size == 65_507
   expect reply_to(Stack(), start + `TA"}`).contains("too_large")
+}
+
+fn check_with_commands(outline: Str, text: Str) -> CheckReply {
+  request = json.object().text("op", "check").text("outline", outline).text("text", text).finish()
+  json.decode<CheckReply>(reply_to(stack_of(with_commands), request))
+}
+
+test "`instead` does to the words on either side what the captured strokes did" {
+  (outline, text, before, after, instead) = each(
+    ("WAUBG/-G", "Woking", "walking", "Woking", "WAUBG/*G"),
+    ("-G", "ing", "ing", "ing", "*G"),
+    ("RE", "re", "re", "re", "RE/TK-LS"),
+    ("PHR", "Mr.", "Mr.", "Mr.", "PHR/KPA"),
+    ("KW-BG", ",", ",", ",", "TK-LS/KW-BG"),
+  )
+  expect check_with_commands(outline, text).captures
+    == [CaptureReply { outline, before, after, instead }]
+}
+
+test "a replaced entry is shown as it's written" {
+  expect check_with_commands("-G", "ing").replaces
+    == EntryReply { text: `{^ing}`, dictionary: :base }
+}
+
+test "a bare command's `instead` adds no space" {
+  request = `{"op":"check","outline":"KPA","text":"Kappa"}`
+  expect reply_to(stack_of(`{"KPA":"{-|}","KPA*":"{-|}","O":""}`), request)
+    .contains(`"before":"","after":"Kappa","instead":"KPA*"`)
+  expect not reply_to(stack_of(`{"KPA":"{-|}","A":"{^}{-|}","O":""}`), request).contains("instead")
 }
