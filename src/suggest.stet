@@ -50,11 +50,10 @@ fn explore(stack: Stack, goal: Goal) -> List<Stop> {
   while done < stops.size {
     progress = stops[done].progress
     at = progress.place.at
-    for candidate in candidates_by_place.get_or_insert_by(
-      at,
-      () => candidates(stack, folded.bytes[at..]),
-    ) {
+    here = candidates_by_place.get_or_insert_by(at, () => candidates(stack, folded.bytes[at..]))
+    for candidate in here {
       next = goal.progress_after(progress, candidate.steps) else continue
+      if next.follows_bare and is_dead_end(goal, next, here) { continue }
       to = numbers.get_or_insert(next, stops.size)
       if to == stops.size { stops.push(Stop { progress: next }) }
       for first in candidate.outlines {
@@ -67,6 +66,12 @@ fn explore(stack: Stack, goal: Goal) -> List<Stop> {
   }
 
   stops
+}
+
+// A bare entry can be tried almost anywhere and is seldom needed, so this saves most of the stops.
+fn is_dead_end(goal: Goal, progress: Progress, following: [Candidate]) -> Bool {
+  not goal.is_reached(progress)
+    and following.all(candidate => goal.progress_after(progress, candidate.steps) is none)
 }
 
 // An entry's text, and every outline that has it.

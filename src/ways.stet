@@ -70,8 +70,9 @@ fn Choice.start(self, branches: [Branch], ways_from: [List<Frozen<Way>>], size: 
 // stroke that can come just before them.
 //
 // The easiest ways may all clash with the entry before them. But those with the same exposed
-// strokes clash with the same entries, so it's enough to keep `limit` of each such group. Those
-// with none never clash, so nothing is needed after `limit` of them.
+// strokes clash with the same entries, so it's enough to keep `limit` of each such group. A
+// full group also stands in for every later way that begins with its strokes, which is the rest of
+// a branch if they're in its first outline, and everything if there are none.
 pub fn easiest_ways(
   stack: Stack,
   preceding: Set<Stroke>,
@@ -88,20 +89,23 @@ pub fn easiest_ways(
   var choices = Heap.of(firsts, (a, b) => a.is_before(b, branches, ways_from, tie_size))
   var kept = List<Frozen<Way>>(), group_sizes = Map<Outline, Int>()
   while choices.pop((a, b) => a.is_before(b, branches, ways_from, tie_size)) is some(choice) {
+    Branch { first, to } = branches[choice.branch]
+    rest = ways_from[to][choice.rest]
+    if exposed_after_joining(stack, preceding, first, rest) is some(exposed) {
+      group_size = group_sizes.get_or_insert(exposed, 0) + 1
+      group_sizes[exposed] = group_size
+      if group_size <= limit {
+        Choice { stroke_count, key_count, .. } = choice
+        kept.push(Frozen.of(Way { first, rest, stroke_count, key_count, exposed }))
+      }
+
+      if group_size >= limit and exposed.is_empty() { break }
+      if group_size >= limit and exposed.size <= first.size { continue }
+    }
+
     if choice_of(branches, ways_from, choice.branch, choice.rest + 1) is some(next) {
       choices.push(next, (a, b) => a.is_before(b, branches, ways_from, tie_size))
     }
-
-    Branch { first, to } = branches[choice.branch]
-    rest = ways_from[to][choice.rest]
-    exposed = exposed_after_joining(stack, preceding, first, rest) else continue
-    edit group_size = group_sizes.get_or_insert(exposed, 0)
-    if group_size == limit { continue }
-    group_size += 1
-    is_enough = exposed.is_empty() and group_size == limit
-    Choice { stroke_count, key_count, .. } = choice
-    kept.push(Frozen.of(Way { first, rest, stroke_count, key_count, exposed }))
-    if is_enough { break }
   }
 
   kept
