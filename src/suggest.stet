@@ -57,7 +57,7 @@ fn explore(stack: Stack, goal: Goal) -> List<Stop> {
       to = numbers.get_or_insert(next, stops.size)
       if to == stops.size { stops.push(Stop { progress: next }) }
       for first in candidate.outlines {
-        stops[to].preceding.add(first[first.size - 1])
+        stops[to].preceding.add(first.value[first.size - 1])
         stops[done].branches.push(Branch { first, to })
       }
     }
@@ -75,7 +75,7 @@ fn is_dead_end(goal: Goal, progress: Progress, following: [Candidate]) -> Bool {
 }
 
 // An entry's text, and every outline that has it.
-data Candidate { steps: List<Step>, outlines: List<Outline> }
+data Candidate { steps: List<Step>, outlines: List<Frozen<Outline>> }
 
 // Returns the entries that could print the start of this text, or what follows a space there.
 fn candidates(stack: Stack, folded: [u8]) -> List<Candidate> {
@@ -86,10 +86,10 @@ fn candidates(stack: Stack, folded: [u8]) -> List<Candidate> {
   }
 
   // Only the visible entry's text counts, whichever dictionary the outline was found in.
-  var by_text = Map<Text, List<Outline>>()
+  var by_text = Map<Text, List<Frozen<Outline>>>()
   for outline in outlines {
     entry = stack.lookup(outline) else panic("an outline in a dictionary has an entry")
-    by_text.get_or_insert(entry.text, []).push(outline)
+    by_text.get_or_insert(entry.text, []).push(Frozen.of(outline))
   }
 
   by_text.map((text, its_outlines) => Candidate { steps: steps_of(text), outlines: its_outlines })

@@ -8,7 +8,7 @@ import ./stroke { Outline, Stroke, effort }
 
 // Ways share their ends, since a long phrase has thousands of them.
 pub type Way {
-  first: Outline = [],
+  first: Frozen<Outline>,
   rest: Frozen<Way>? = none,
   stroke_count: Int = 0,
   key_count: Int = 0,
@@ -16,14 +16,14 @@ pub type Way {
 }
 
 // The way to write nothing more.
-pub fn finished() -> Frozen<Way> { Frozen.of(Way {}) }
+pub fn finished() -> Frozen<Way> { Frozen.of(Way { first: Frozen.of(Outline()) }) }
 
 pub fn outline_of(way: Frozen<Way>) -> Outline { first_strokes(way, way.stroke_count) }
 
 fn first_strokes(way: Frozen<Way>, count: Int) -> Outline {
   var strokes = Outline(), link = way
   while strokes.size < count and link.rest is some(rest) {
-    strokes.extend(link.first.first_items(count - strokes.size))
+    strokes.extend(link.first.value.first_items(count - strokes.size))
     link = rest
   }
 
@@ -31,14 +31,14 @@ fn first_strokes(way: Frozen<Way>, count: Int) -> Outline {
 }
 
 // An entry's outline, and the position in `ways_from` of the ways that can follow it.
-pub data Branch { first: Outline, to: Size }
+pub data Branch { first: Frozen<Outline>, to: Size }
 
 // One of those ways, with the branch's outline in front of it.
 data Choice { branch: Size, rest: Size, stroke_count: Int, key_count: Int }
 
 fn choice_of(branches: [Branch], ways_from: [List<Frozen<Way>>], at: Size, rest: Size) -> Choice? {
   way = try ways_from[branches[at].to].get(rest)
-  (stroke_count, key_count, _) = effort(branches[at].first)
+  (stroke_count, key_count, _) = effort(branches[at].first.value)
   Choice {
     branch: at,
     rest,
@@ -63,7 +63,7 @@ fn Choice.is_before(
 
 fn Choice.start(self, branches: [Branch], ways_from: [List<Frozen<Way>>], size: Int) -> Outline {
   Branch { first, to } = branches[@branch]
-  first + first_strokes(ways_from[to][@rest], size - first.size)
+  first.value + first_strokes(ways_from[to][@rest], size - first.size)
 }
 
 // Returns the ways along these branches that can be needed, easiest first. `preceding` has each
@@ -91,7 +91,7 @@ pub fn easiest_ways(
   while choices.pop((a, b) => a.is_before(b, branches, ways_from, tie_size)) is some(choice) {
     Branch { first, to } = branches[choice.branch]
     rest = ways_from[to][choice.rest]
-    if exposed_after_joining(stack, preceding, first, rest) is some(exposed) {
+    if exposed_after_joining(stack, preceding, first.value, rest) is some(exposed) {
       group_size = group_sizes.get_or_insert(exposed, 0) + 1
       group_sizes[exposed] = group_size
       if group_size <= limit {

@@ -7,7 +7,7 @@ fn kept_ways(stack: Stack, preceding: Str, words: [List<Text>], limit: Size) -> 
   for at, outlines in reverse words {
     before = if at == 0 { [Text(preceding)] } else { words[at - 1] }
     last_strokes = Set.of(before.filter_map(written => parse_outline(written).last()))
-    branches = outlines.map(written => Branch { first: parse_outline(written), to: 0 })
+    branches = outlines.map(written => Branch { first: Frozen.of(parse_outline(written)), to: 0 })
     ways = easiest_ways(stack, last_strokes, branches, [ways], limit)
   }
 
