@@ -63,6 +63,35 @@ fn personal_dictionary() -> Text {
   json.encode(entries)
 }
 
+const testimony = "The witness remembered walking toward the intersection, where another driver "
+  + "was already waiting. She could not say whether anything unusual happened afterward."
+
+// Has each letter, and each beginning and ending of the testimony's words. Every one of those has
+// two outlines, and can clash with the strokes around it.
+fn dictionary_with_commands() -> Text {
+  var texts = Set<Text>()
+  for command in ["^", "-|", ">", "^}\{-|", "^ ^", ".", ","] { texts.add("\{{command}}") }
+  for letter in "abcdefghijklmnopqrstuvwxyz".chars {
+    texts.extend(["\{&{letter}}", "\{>}\{&{letter}}", "\{-|}\{&{letter}}"])
+  }
+
+  for word in testimony.lower_ascii().replace(",", "").replace(".", "").words() {
+    texts.add(word)
+    for cut in 1..word.size { texts.extend(["\{{word[..cut]}^}", "\{^{word[cut..]}}"]) }
+  }
+
+  var entries = Map<Text, Text>()
+  count = 2 * texts.size
+  for n in 0..count {
+    entries["{stroke(n)}D"] = texts.key_at(n / 2)
+    for step in 1..=20 {
+      entries["{stroke(n)}D/{stroke((n + step * step) % count)}D"] = "clash"
+    }
+  }
+
+  json.encode(entries)
+}
+
 fn send(socket: net.Socket, take request: json.Writer) {
   if Udp.write(socket, request.finish()) is not :sent { panic("couldn't send a request") }
 }
@@ -105,6 +134,16 @@ fn check(outline: Str) -> json.Writer {
   json.object().text("op", "check").text("outline", outline).text("text", "new").put("limit", 500)
 }
 
+fn expect_long_phrase_through_commands(socket: net.Socket) {
+  phrase = "{testimony} ".repeat(10).words().list().first_items(200).join(" ")
+  send(socket, write(phrase))
+  outlines = json.parse(receive(socket)).at("outlines").decode<List<Text>>()
+  if outlines.size != 10 { panic("a long phrase didn't get ten outlines") }
+  for outline in outlines {
+    expect_reply(socket, translate(outline), `"text":"` + phrase + `","complete":true`)
+  }
+}
+
 fn count_waiting_replies(socket: net.Socket) -> Int {
   var bytes = List<u8>(), count = 0
   while tasks.limit_waits(1ms, () => Udp.receive(socket, edit bytes, 65_507)) is :ok(_, _) {
@@ -132,6 +171,7 @@ fn main() {
   port = settings.port("PORT") else panic("PORT isn't set")
   io.save("base.json", base_dictionary())
   io.save("personal.json", personal_dictionary())
+  io.save("case.json", `{}`)
   command = exec.any_program(program, [
     "--port",
     "{port}",
@@ -139,6 +179,8 @@ fn main() {
     "base.json",
     "--personal",
     "personal.json",
+    "--case",
+    "case.json",
   ])
   :started(server) = exec.start(command, exec.Start { output: :pipe, error: :inherit })
     else panic("the server didn't start")
@@ -186,6 +228,10 @@ fn main() {
   // It has survived those, and notices a new file.
   io.save("personal.json", `{"TA/A":"mine",` + personal_dictionary()[1..])
   expect_reply_soon(socket, translate("TA/A"), `"text":"mine"`)
+
+  io.save("case.json", dictionary_with_commands())
+  expect_reply_soon(socket, translate("AD"), `"text":""`)
+  expect_long_phrase_through_commands(socket)
 
   expect_lookups_during_flood(socket, port)
 
