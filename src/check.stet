@@ -3,7 +3,7 @@ part proofs/check
 
 import ./commands { steps_of }
 import ./dictionary { Dictionary, Layer }
-import ./format { are_alike, format_alike }
+import ./format { alike_in_turn, are_alike, format_alike }
 import ./stack { Entry, Stack }
 import ./stroke { Outline, Stroke, effort }
 import ./translate { Piece, Translation, is_boundary, is_readable, last_match, meaning, translate }
@@ -107,12 +107,13 @@ pub fn Proposal.captures(self, stack: Stack) -> List<Capture> {
 
     proof proposal_alone(self, stack, changed)
     proof cut_entry_loses(self, stack, changed, outline)
-    prove @swallows(capture) == @clashes_with(stack, outline)
+    is_swallowed = @swallows(capture)
+    prove is_swallowed == @clashes_with(stack, outline) by { cases outline == @outline }
     prove if @clashes_with(stack, outline) {
       capture.after.pieces.first() == Piece { outline: @outline, text: @text, layer: @layer }
     }
 
-    if @swallows(capture) { captures.push(capture) }
+    if is_swallowed { captures.push(capture) }
   }
 
   captures.sort_by(capture => capture.rank())
@@ -176,6 +177,10 @@ fn overlapping_sequences(stack: Stack, outline: [Stroke]) -> Set<Outline> {
 }
 
 fn Proposal.swallows(self, candidate: Capture) -> Bool {
+  claim if candidate.before.is_complete and candidate.outline == @outline {
+    result == not are_alike(candidate.before.steps, candidate.after.steps)
+  }
+
   Capture { outline, before, after } = candidate
   if not before.is_complete { return false }
   if outline == @outline { return not format_alike(before.steps, after.steps) }

@@ -52,8 +52,14 @@ fn add_plain_run(edit steps: List<Step>, run: Str) {
 
 // Returns the steps of an entry's text. Whatever isn't a command is plain text.
 pub fn steps_of(text: Str) -> List<Step> {
+  // No text can make a file bad.
+  claim never panics
+
   var steps = List<Step>(), run_start = 0, open_brace: Int? = none
   for at, byte in text.bytes {
+    invariant 0 <= run_start <= at and (run_start == 0 or text[run_start - 1] == '}')
+    invariant if open_brace is some(open) { run_start <= open < at and text[open] == '{' }
+
     if byte == '{' { open_brace = at }
     if byte != '}' { continue }
     start = open_brace.take() else continue

@@ -32,6 +32,15 @@ pub type Dictionary {
     @by_first_stroke.get(outline[0]) is some(outlines) and outlines.has(outline)
   }
 
+  claim every _, outlines in @by_folded_text {
+    every outline in outlines { @texts.has(outline) }
+  }
+  claim every outline, _ in @texts {
+    every start in 1..outline.size {
+      @strokes_before.get(outline[start..]) is some(before) and before.has(outline[start - 1])
+    }
+  }
+
 pub fn Dictionary.new(layer: Layer) -> Dictionary { Dictionary { layer } }
 
 pub fn Dictionary.add(edit self, outline: [Stroke], text: Str) {
@@ -47,6 +56,14 @@ pub fn Dictionary.add(edit self, outline: [Stroke], text: Str) {
   @by_folded_text.get_or_insert(folded, []).push(outline)
   @by_first_stroke.get_or_insert(outline[0], []).push(outline)
   for start in 1..outline.size {
+    invariant every ending, before in old @strokes_before {
+      @strokes_before.get(ending) is some(now) and every stroke in before { now.has(stroke) }
+    }
+
+    invariant every done in 1..start {
+      @strokes_before.get(outline[done..]) is some(before) and before.has(outline[done - 1])
+    }
+
     @strokes_before.get_or_insert(outline[start..], Set()).add(outline[start - 1])
   }
 }
@@ -75,8 +92,29 @@ pub fn Dictionary.outlines_starting_with(self, strokes: [Stroke]) -> List<Outlin
   outlines.filter(outline => outline.first_items(strokes.size) == strokes)
 }
 
+pub spec fn Dictionary.exposes_at_most(
+  self,
+  preceding: Set<Stroke>,
+  strokes: [Stroke],
+  size: Int,
+) -> Bool {
+  every outline, _ in @texts {
+    every start in 1..outline.size {
+      if preceding.has(outline[start - 1]) and outline[start..].is_prefix_of(strokes) {
+        outline.size - start <= size
+      }
+    }
+  }
+}
+
 // Whether an outline ends with one of the `preceding` strokes and then these.
 pub fn Dictionary.has_ending(self, preceding: Set<Stroke>, strokes: [Stroke]) -> Bool {
+  claim every outline, _ in @texts {
+    every start in 1..outline.size {
+      if preceding.has(outline[start - 1]) and outline[start..] == strokes { result }
+    }
+  }
+
   before = @strokes_before.get(strokes) else return false
   before.has_any(preceding)
 }

@@ -85,6 +85,10 @@ pub fn format(start: Flow, steps: [Step]) -> Formatted {
 
 // Whether one can stand for the other, alone or between any entries, without changing the text.
 pub spec fn are_alike(ours: [Step], theirs: [Step]) -> Bool {
+  opaque
+
+  claim if ours == theirs { result }
+
   every flow: Flow {
     printed(flow, ours) == printed(flow, theirs)
       and flow_after(flow, ours) == flow_after(flow, theirs)
@@ -97,4 +101,30 @@ pub fn format_alike(ours: [Step], theirs: [Step]) -> Bool {
   Gap.all.all(gap => Casing.all.all(casing => {
     format(Flow { gap, casing }, ours) == format(Flow { gap, casing }, theirs)
   }))
+}
+
+pub proof fn formats_in_turn(flow: Flow, first: [Step], second: [Step]) {
+  decreases first.size
+
+  claim printed(flow, first + second)
+    == printed(flow, first) + printed(flow_after(flow, first), second)
+  claim flow_after(flow, first + second) == flow_after(flow_after(flow, first), second)
+
+  if first.first() is some(step) { formats_in_turn(step_flow(flow, step), first[1..], second) }
+}
+
+pub proof fn alike_in_turn(ours: [Step], theirs: [Step], our_rest: [Step], their_rest: [Step]) {
+  claim if are_alike(ours, theirs) and are_alike(our_rest, their_rest) {
+    are_alike(ours + our_rest, theirs + their_rest)
+  }
+
+  prove every flow: Flow {
+    if are_alike(ours, theirs) and are_alike(our_rest, their_rest) {
+      printed(flow, ours + our_rest) == printed(flow, theirs + their_rest)
+        and flow_after(flow, ours + our_rest) == flow_after(flow, theirs + their_rest)
+    }
+  } by {
+    formats_in_turn(flow, ours, our_rest)
+    formats_in_turn(flow, theirs, their_rest)
+  }
 }

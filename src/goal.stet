@@ -1,11 +1,19 @@
 // What an offered outline has to do, and which entries can take it a step further.
+part proofs/goal
+
 import ./commands { Casing, Step }
-import ./format { Flow, after_word, at_start, flow_after, format, printed }
+import ./format {
+  Flow, after_word, at_start, cased, flow_after, format, formats_in_turn, printed, step_flow,
+}
 
 // What an outline does between two plain words.
 pub data Edges { has_space_before: Bool, joins_next: Bool, next_casing: Casing }
 
 pub fn edges_of(steps: [Step]) -> Edges {
+  claim result.has_space_before == (printed(after_word, steps) != printed(at_start, steps))
+  claim result.joins_next == (flow_after(after_word, steps).gap == :tight)
+  claim result.next_casing == flow_after(after_word, steps).casing
+
   between = format(after_word, steps)
   Edges {
     has_space_before: between.text != format(at_start, steps).text,
@@ -50,6 +58,41 @@ pub spec fn Goal.is_met_from(self, place: Place, steps: [Step]) -> Bool {
     }
 }
 
+// What follows a plain word when these steps come next, and then a second plain word.
+pub spec fn between_words(steps: [Step], second: Text) -> [u8] {
+  printed(after_word, steps + [:part(:plain, second)])
+}
+
+// The phrase has a space on each side and the second word stays as it is, unless punctuation at
+// that end allows otherwise. Even then, the second word keeps its space.
+pub proof fn neighbors_are_left_alone(phrase: Text, steps: [Step], second: Text) {
+  require Goal { phrase }.is_met_from(Place {}, steps)
+
+  spec casing = flow_after(after_word, steps).casing
+  spec joined = phrase.bytes + [' '] + cased(casing, second)
+  claim between_words(steps, second) == [' '] + joined
+    or (between_words(steps, second) == joined and is_punctuation(phrase.bytes.first()))
+  claim cased(casing, second) == second.bytes or is_punctuation(phrase.bytes.last())
+
+  formats_in_turn(after_word, steps, [:part(:plain, second)])
+  gap_only_leads(after_word, steps)
+}
+
+// Between two plain words, steps that keep the captured edges give just what the captured ones did.
+pub proof fn neighbors_are_as_before(captured: List<Step>, steps: [Step], second: Text) {
+  require Goal { phrase: format(at_start, captured).text, edges: edges_of(captured) }.is_met_from(
+    Place {},
+    steps,
+  )
+
+  claim between_words(steps, second) == between_words(captured, second)
+
+  formats_in_turn(after_word, steps, [:part(:plain, second)])
+  formats_in_turn(after_word, captured, [:part(:plain, second)])
+  gap_only_leads(after_word, steps)
+  gap_only_leads(after_word, captured)
+}
+
 fn Goal.is_met_at(self, place: Place) -> Bool {
   claim result == @is_met_from(place, [])
 
@@ -61,10 +104,34 @@ fn Goal.is_met_at(self, place: Place) -> Bool {
     }
 }
 
-fn is_bare(steps: [Step]) -> Bool { steps.all(step => step is not :part(_, _)) }
+pub spec fn has_no_part(steps: [Step]) -> Bool {
+  every step in steps { step is not :part(_, _) }
+}
+
+fn is_bare(steps: [Step]) -> Bool {
+  claim result == has_no_part(steps)
+
+  steps.all(step => step is not :part(_, _))
+}
+
+// Whether the entry prints the phrase from one place to the other.
+pub spec fn Goal.leads(self, from: Place, entry: [Step], to: Place) -> Bool {
+  if to.flow != flow_after(from.flow, entry) { return false }
+  if not from.has_part and has_no_part(entry) { return not to.has_part }
+  to.has_part
+    and to.at <= @phrase.size
+    and if from.has_part {
+      from.at <= to.at and printed(from.flow, entry) == @phrase.bytes[from.at..to.at]
+    } else {
+      printed(Flow { ..from.flow, gap: :tight }, entry) == @phrase.bytes[..to.at]
+        and @allows_start(printed(from.flow, entry) != @phrase.bytes[..to.at])
+    }
+}
 
 // Returns none if the entry's text isn't what comes next, or it joins a word that it shouldn't.
 fn Goal.place_after(self, place: Place, entry: [Step]) -> Place? {
+  claim if result is some(next) { @leads(place, entry, next) }
+
   written = format(place.flow, entry)
   if place.has_part {
     if not @phrase.bytes[place.at..].starts_with(written.text) { return none }
@@ -91,6 +158,8 @@ pub fn Progress.rank(self) -> (Int, Bool, Bool) { (@place.at, @place.has_part, @
 
 // Returns none if an offered outline can't have this entry next.
 pub fn Goal.progress_after(self, progress: Progress, entry: [Step]) -> Progress? {
+  claim if result is some(next) { @leads(progress.place, entry, next.place) }
+
   bare = is_bare(entry)
   if bare and progress.follows_bare { return none }
   if entry is [:part(_, "")] and progress.place.flow.gap == :tight { return none }
@@ -106,6 +175,8 @@ pub fn Goal.progress_after(self, progress: Progress, entry: [Step]) -> Progress?
 
 // Whether an offered outline can end here.
 pub fn Goal.is_reached(self, progress: Progress) -> Bool {
+  claim if result { progress != Progress {} and @is_met_from(progress.place, []) }
+
   progress != Progress {}
     and @is_met_at(progress.place)
     and not progress.without_bare.any(other => @is_met_at(other))

@@ -60,12 +60,34 @@ pub fn Stack.longest_match(self, strokes: [Stroke]) -> Size {
   longest
 }
 
+// Whether an entry that began earlier can take at most `size` of these strokes, if the stroke
+// before them is one of `preceding`.
+pub spec fn Stack.exposes_at_most(
+  self,
+  preceding: Set<Stroke>,
+  strokes: [Stroke],
+  size: Int,
+) -> Bool {
+  every dictionary in @dictionaries { dictionary.exposes_at_most(preceding, strokes, size) }
+}
+
 // Returns the strokes at the start of `strokes` that an entry which began earlier could take, if
 // the stroke before them is one of `preceding`.
 pub fn Stack.exposed_strokes(self, preceding: Set<Stroke>, strokes: [Stroke]) -> Outline {
+  claim result.is_prefix_of(strokes) and @exposes_at_most(preceding, strokes, result.size)
+
   var exposed: Size = 0
-  for dictionary in @dictionaries {
-    for size in exposed + 1..=min(strokes.size, dictionary.max_strokes) {
+  for at, dictionary in @dictionaries {
+    invariant exposed <= strokes.size
+    invariant every done in @dictionaries[..at] {
+      done.exposes_at_most(preceding, strokes, exposed)
+    }
+
+    spec earlier = exposed
+    for size in exposed + 1..min(strokes.size, dictionary.max_strokes) + 1 {
+      invariant earlier <= exposed < size and exposed <= strokes.size
+      invariant dictionary.exposes_at_most(preceding, strokes[..size - 1], exposed)
+
       if dictionary.has_ending(preceding, strokes[..size]) { exposed = size }
     }
   }

@@ -2,12 +2,16 @@
 //
 // The search first goes forward through the phrase, to find where each entry's text can lead. It
 // then comes back from the end, and puts the entries' outlines together.
+part proofs/suggest
+
 import ./commands { Step, steps_of }
-import ./goal { Goal, Place, Progress }
+import ./goal { Goal, Place, Progress, met_after_leading }
 import ./stack { Stack }
 import ./stroke { Outline, Stroke }
 import ./translate { is_readable, meaning, translate }
-import ./ways { Branch, Way, easiest_ways, finished, outline_of }
+import ./ways {
+  Branch, Way, easiest_ways, finished, join_is_longest, join_is_shielded, joins_cleanly, outline_of,
+}
 
 pub spec fn writes(stack: Stack, outline: [Stroke], goal: Goal) -> Bool {
   not outline.is_empty()
@@ -22,12 +26,10 @@ pub fn suggest(stack: Stack, goal: Goal, limit: Size) -> List<Outline> {
   stops = explore(stack, goal)
   var ways_from = List.filled(stops.size, List<Frozen<Way>>())
   for at in reverse List.filled_by(stops.size, i => i).sorted_by(i => stops[i].progress.rank()) {
-    Stop { progress, preceding, branches } = stops[at]
-    ways_from[at] = if goal.is_reached(progress) {
-      [finished()]
-    } else {
-      easiest_ways(stack, preceding, branches, ways_from, limit)
-    }
+    // Each way found so far reads back as its part of the phrase, so none needs testing later.
+    invariant are_ways_from(stack, goal, stops, ways_from)
+
+    ways_from[at] = ways_from_stop(stack, goal, stops, at, ways_from, limit)
   }
 
   ways_from[0].map(way => outline_of(way))
@@ -35,28 +37,74 @@ pub fn suggest(stack: Stack, goal: Goal, limit: Size) -> List<Outline> {
 
 pub proof fn suggestions_translate_back(stack: Stack, goal: Goal, limit: Size) {
   claim every outline in suggest(stack, goal, limit) {
-    translate(stack, outline).is_complete and translate(stack, outline).text == goal.phrase
+    if translate(stack, outline) returns back { back.is_complete and back.text == goal.phrase }
   }
 }
 
 // A point that some entries get to, with their last strokes, and the entries that can come next.
 data Stop { progress: Progress, preceding: Set<Stroke> = Set(), branches: List<Branch> = [] }
 
+fn ways_from_stop(
+  stack: Stack,
+  goal: Goal,
+  stops: [Stop],
+  at: Size,
+  ways_from: [List<Frozen<Way>>],
+  limit: Size,
+) -> List<Frozen<Way>> {
+  require at < stops.size
+  proved require are_linked(stack, goal, stops) and are_ways_from(stack, goal, stops, ways_from)
+
+  claim every way in result { is_way_from(stack, goal, stops[at], way.value) }
+
+  Stop { progress, preceding, branches } = stops[at]
+  if goal.is_reached(progress) { return [finished()] }
+  ways = easiest_ways(stack, preceding, branches, ways_from, limit)
+  prove every way in ways { is_way_from(stack, goal, stops[at], way.value) } by {
+    way_along_branch(stack, goal, stops, at, ways_from, way.value)
+  }
+
+  ways
+}
+
 // Returns every stop. The first is the start of the phrase.
 fn explore(stack: Stack, goal: Goal) -> List<Stop> {
+  claim not result.is_empty() and result[0].progress == Progress {}
+  claim are_linked(stack, goal, result)
+
   var stops: List<Stop> = [Stop { progress: Progress {} }], numbers = Map<Progress, Size>()
-  var candidates_by_place = Map<Size, List<Candidate>>(), done = 0
+  var candidates_by_place = Map<Size, List<Candidate>>(), done: Size = 0
   folded = goal.phrase.lower_ascii()
   while done < stops.size {
+    invariant stops.size > 0 and stops[0].progress == Progress {}
+    invariant are_linked(stack, goal, stops) and are_numbered(stops, numbers)
+    invariant every _, found in candidates_by_place { are_visible(stack, found) }
+
     progress = stops[done].progress
     at = progress.place.at
-    here = candidates_by_place.get_or_insert_by(at, () => candidates(stack, folded.bytes[at..]))
+    if not candidates_by_place.has(at) {
+      candidates_by_place[at] = candidates(stack, folded.bytes[at..])
+    }
+
+    here = candidates_by_place[at]
     for candidate in here {
+      invariant done < stops.size
+        and stops[0].progress == Progress {}
+        and stops[done].progress == progress
+      invariant are_linked(stack, goal, stops) and are_numbered(stops, numbers)
+
       next = goal.progress_after(progress, candidate.steps) else continue
       if next.follows_bare and is_dead_end(goal, next, here) { continue }
+      spec place = next.place
       to = numbers.get_or_insert(next, stops.size)
       if to == stops.size { stops.push(Stop { progress: next }) }
       for first in candidate.outlines {
+        invariant done < stops.size
+          and stops[0].progress == Progress {}
+          and stops[done].progress == progress
+        invariant to < stops.size and stops[to].progress.place == place
+        invariant are_linked(stack, goal, stops) and are_numbered(stops, numbers)
+
         stops[to].preceding.add(first.value[first.size - 1])
         stops[done].branches.push(Branch { first, to })
       }
@@ -79,6 +127,8 @@ data Candidate { steps: List<Step>, outlines: List<Frozen<Outline>> }
 
 // Returns the entries that could print the start of this text, or what follows a space there.
 fn candidates(stack: Stack, folded: [u8]) -> List<Candidate> {
+  claim are_visible(stack, result)
+
   var outlines = Set<Outline>()
   for dictionary in stack.dictionaries {
     dictionary.find_prefixes(folded, edit outlines)
@@ -88,6 +138,12 @@ fn candidates(stack: Stack, folded: [u8]) -> List<Candidate> {
   // Only the visible entry's text counts, whichever dictionary the outline was found in.
   var by_text = Map<Text, List<Frozen<Outline>>>()
   for outline in outlines {
+    invariant every text, found in by_text {
+      every done in found {
+        stack.lookup(done.value) is some(visible) and visible.text == text
+      }
+    }
+
     entry = stack.lookup(outline) else panic("an outline in a dictionary has an entry")
     by_text.get_or_insert(entry.text, []).push(Frozen.of(outline))
   }

@@ -3,6 +3,8 @@
 // Joining entries' outlines isn't enough, since a longer entry may match across the join: KAT/HROG
 // can be "catalog" and not "cat log". So ways are built from the end of the phrase, and an entry
 // goes in front of one only if it's the longest match there.
+part proofs/ways
+
 import ./stack { Stack }
 import ./stroke { Outline, Stroke, effort }
 
@@ -12,17 +14,39 @@ pub type Way {
   rest: Frozen<Way>? = none,
   stroke_count: Int = 0,
   key_count: Int = 0,
-  exposed: Outline = [],  // the strokes at its start that an earlier entry could take
+  pub readonly exposed: Outline = [],  // the strokes at its start that an earlier entry could take
+}
+
+pub spec fn Way.strokes(self) -> [Stroke] {
+  rest = @rest else return []
+  @first.value + rest.strokes()
+}
+
+// Whether no entry that began earlier could take more than its exposed strokes.
+pub spec fn Way.is_shielded(self, stack: Stack, preceding: Set<Stroke>) -> Bool {
+  @exposed.is_prefix_of(@strokes()) and stack.exposes_at_most(preceding, @strokes(), @exposed.size)
 }
 
 // The way to write nothing more.
-pub fn finished() -> Frozen<Way> { Frozen.of(Way { first: Frozen.of(Outline()) }) }
+pub fn finished() -> Frozen<Way> {
+  claim result.strokes().is_empty() and result.exposed.is_empty()
 
-pub fn outline_of(way: Frozen<Way>) -> Outline { first_strokes(way, way.stroke_count) }
+  Frozen.of(Way { first: Frozen.of(Outline()) })
+}
+
+pub fn outline_of(way: Frozen<Way>) -> Outline {
+  claim result == way.strokes()
+
+  first_strokes(way, Int.max_value())
+}
 
 fn first_strokes(way: Frozen<Way>, count: Int) -> Outline {
+  claim if result.size < count { result == way.strokes() }
+
   var strokes = Outline(), link = way
   while strokes.size < count and link.rest is some(rest) {
+    invariant if strokes.size < count { strokes + link.strokes() == way.strokes() }
+
     strokes.extend(link.first.value.first_items(count - strokes.size))
     link = rest
   }
@@ -66,6 +90,41 @@ fn Choice.start(self, branches: [Branch], ways_from: [List<Frozen<Way>>], size: 
   first.value + first_strokes(ways_from[to][@rest], size - first.size)
 }
 
+// Whether no longer entry matches within reach of the join, and `exposed` covers all that an
+// earlier entry could take there.
+pub spec fn joins_cleanly(
+  stack: Stack,
+  preceding: Set<Stroke>,
+  first: [Stroke],
+  rest: Way,
+  exposed: [Stroke],
+) -> Bool {
+  within_reach = first + rest.exposed
+  exposed.is_prefix_of(within_reach)
+    and stack.exposes_at_most(preceding, within_reach, exposed.size)
+    and every dictionary in stack.dictionaries {
+      every outline, _ in dictionary.texts {
+        if outline.is_prefix_of(within_reach) { outline.size <= first.size }
+      }
+    }
+}
+
+// Whether it's a branch's outline, cleanly joined to one of the ways that can follow it.
+pub spec fn Way.is_along(
+  self,
+  stack: Stack,
+  preceding: Set<Stroke>,
+  branches: [Branch],
+  ways_from: [List<Frozen<Way>>],
+) -> Bool {
+  any branch in branches {
+    branch.to < ways_from.size and any rest in ways_from[branch.to] {
+      @strokes() == branch.first.value + rest.strokes()
+        and joins_cleanly(stack, preceding, branch.first.value, rest.value, @exposed)
+    }
+  }
+}
+
 // Returns the ways along these branches that can be needed, easiest first. `preceding` has each
 // stroke that can come just before them.
 //
@@ -80,6 +139,8 @@ pub fn easiest_ways(
   ways_from: [List<Frozen<Way>>],
   limit: Size,
 ) -> List<Frozen<Way>> {
+  claim every way in result { way.is_along(stack, preceding, branches, ways_from) }
+
   tie_size = branches.map(branch => branch.first.size).max() else return []
   var firsts = List<Choice>()
   for at in 0..branches.size {
@@ -89,6 +150,8 @@ pub fn easiest_ways(
   var choices = Heap.of(firsts, (a, b) => a.is_before(b, branches, ways_from, tie_size))
   var kept = List<Frozen<Way>>(), group_sizes = Map<Outline, Int>()
   while choices.pop((a, b) => a.is_before(b, branches, ways_from, tie_size)) is some(choice) {
+    invariant every way in kept { way.is_along(stack, preceding, branches, ways_from) }
+
     Branch { first, to } = branches[choice.branch]
     rest = ways_from[to][choice.rest]
     if exposed_after_joining(stack, preceding, first.value, rest) is some(exposed) {
@@ -118,6 +181,8 @@ fn exposed_after_joining(
   first: [Stroke],
   rest: Way,
 ) -> Outline? {
+  claim if result is some(exposed) { joins_cleanly(stack, preceding, first, rest, exposed) }
+
   within_reach = first + rest.exposed
   if not rest.exposed.is_empty() and stack.longest_match(within_reach) > first.size { return none }
   stack.exposed_strokes(preceding, within_reach)

@@ -145,7 +145,7 @@ proof fn change_contains_clash(
   decreases strokes.size
 
   claim if is_readable(stack, strokes) and not is_warned_of(stack, strokes, captures) {
-    is_readable(changed, strokes) and meaning(changed, strokes) == meaning(stack, strokes)
+    is_readable(changed, strokes) and are_alike(meaning(stack, strokes), meaning(changed, strokes))
   }
 
   if strokes.is_empty() or not is_readable(stack, strokes) { return }
@@ -156,8 +156,17 @@ proof fn change_contains_clash(
     cut_at_boundary(stack, strokes, size, end)
     if proposal.clashes_with(stack, strokes[..end]) { return }
 
-    // With no clash, the proposal stands in for whole entries and has their text.
-    prove end == size and meaning(stack, strokes[..size]) == steps_of(proposal.text)
+    // With no clash, the proposal stands in for whole entries and formats as they do.
+    prove end == size and are_alike(meaning(stack, strokes[..size]), steps_of(proposal.text))
+    alike_in_turn(
+      meaning(stack, strokes[..size]),
+      steps_of(proposal.text),
+      meaning(stack, strokes[size..]),
+      meaning(changed, strokes[size..]),
+    )
+  } else if stack.lookup(strokes[..size]) is some(entry) {
+    steps = steps_of(entry.text)
+    alike_in_turn(steps, steps, meaning(stack, strokes[size..]), meaning(changed, strokes[size..]))
   }
 
   warning_in_rest(stack, strokes, size, captures)

@@ -1,0 +1,146 @@
+// Why each way that the search finds writes its part of the phrase.
+part of suggest
+
+spec fn are_visible(stack: Stack, found: [Candidate]) -> Bool {
+  every candidate in found {
+    every outline in candidate.outlines {
+      stack.lookup(outline.value) is some(entry) and steps_of(entry.text) == candidate.steps
+    }
+  }
+}
+
+spec fn are_numbered(stops: [Stop], numbers: Map<Progress, Size>) -> Bool {
+  every progress, number in numbers { number < stops.size and stops[number].progress == progress }
+}
+
+// Whether the outline's visible entry leads from one place to the other.
+spec fn entry_leads(stack: Stack, goal: Goal, from: Place, outline: Outline, to: Place) -> Bool {
+  opaque
+
+  stack.lookup(outline) is some(entry) and goal.leads(from, steps_of(entry.text), to)
+}
+
+spec fn is_link(stack: Stack, goal: Goal, from: Stop, first: Outline, to: Stop) -> Bool {
+  entry_leads(stack, goal, from.progress.place, first, to.progress.place)
+    and first.last() is some(last)
+    and to.preceding.has(last)
+}
+
+spec fn are_linked(stack: Stack, goal: Goal, stops: [Stop]) -> Bool {
+  every stop in stops {
+    every branch in stop.branches {
+      branch.to < stops.size and is_link(stack, goal, stop, branch.first.value, stops[branch.to])
+    }
+  }
+}
+
+spec fn is_way_from(stack: Stack, goal: Goal, stop: Stop, way: Way) -> Bool {
+  way.is_shielded(stack, stop.preceding)
+    and (stop.progress != Progress {} or not way.strokes().is_empty())
+    and every outline: Outline {
+      if outline == way.strokes() {
+        is_readable(stack, outline)
+          and goal.is_met_from(stop.progress.place, meaning(stack, outline))
+      }
+    }
+}
+
+spec fn are_ways_from(
+  stack: Stack,
+  goal: Goal,
+  stops: [Stop],
+  ways_from: [List<Frozen<Way>>],
+) -> Bool {
+  ways_from.size == stops.size and every at, ways in ways_from {
+    every way in ways { is_way_from(stack, goal, stops[at], way.value) }
+  }
+}
+
+proof fn outline_along_link(
+  stack: Stack,
+  goal: Goal,
+  from: Stop,
+  first: Outline,
+  to: Stop,
+  rest: Way,
+  exposed: Outline,
+  outline: Outline,
+) {
+  require is_link(stack, goal, from, first, to), is_way_from(stack, goal, to, rest)
+  require joins_cleanly(stack, from.preceding, first, rest, exposed),
+    outline == first + rest.strokes()
+
+  claim is_readable(stack, outline)
+    and goal.is_met_from(from.progress.place, meaning(stack, outline))
+
+  join_is_longest(stack, from.preceding, first, to.preceding, rest, exposed, outline)
+  ending: Outline = outline[first.size..]
+  prove outline[..first.size] == first and ending == rest.strokes()
+  if stack.lookup(first) is some(entry) {
+    met_after_leading(
+      goal,
+      from.progress.place,
+      steps_of(entry.text),
+      to.progress.place,
+      meaning(stack, ending),
+    )
+  }
+}
+
+proof fn way_along_link(
+  stack: Stack,
+  goal: Goal,
+  from: Stop,
+  first: Outline,
+  to: Stop,
+  rest: Way,
+  way: Way,
+) {
+  require is_link(stack, goal, from, first, to), is_way_from(stack, goal, to, rest)
+  require way.strokes() == first + rest.strokes()
+  require joins_cleanly(stack, from.preceding, first, rest, way.exposed)
+
+  claim is_way_from(stack, goal, from, way)
+
+  join_is_shielded(stack, from.preceding, first, to.preceding, rest, way)
+  prove every outline: Outline {
+    if outline == way.strokes() {
+      is_readable(stack, outline) and goal.is_met_from(from.progress.place, meaning(stack, outline))
+    }
+  } by {
+    outline_along_link(stack, goal, from, first, to, rest, way.exposed, outline)
+  }
+}
+
+proof fn way_along_branch(
+  stack: Stack,
+  goal: Goal,
+  stops: [Stop],
+  at: Size,
+  ways_from: [List<Frozen<Way>>],
+  way: Way,
+) {
+  require at < stops.size,
+    are_linked(stack, goal, stops),
+    are_ways_from(stack, goal, stops, ways_from)
+  require way.is_along(stack, stops[at].preceding, stops[at].branches, ways_from)
+
+  claim is_way_from(stack, goal, stops[at], way)
+
+  prove every branch in stops[at].branches {
+    every rest in ways_from[branch.to] {
+      if way.strokes() == branch.first.value + rest.strokes()
+          and joins_cleanly(
+            stack,
+            stops[at].preceding,
+            branch.first.value,
+            rest.value,
+            way.exposed,
+          ) {
+        is_way_from(stack, goal, stops[at], way)
+      }
+    }
+  } by {
+    way_along_link(stack, goal, stops[at], branch.first.value, stops[branch.to], rest.value, way)
+  }
+}
