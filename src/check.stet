@@ -108,7 +108,7 @@ pub fn Proposal.captures(self, stack: Stack) -> List<Capture> {
     proof proposal_alone(self, stack, changed)
     proof cut_entry_loses(self, stack, changed, outline)
     is_swallowed = @swallows(capture)
-    prove is_swallowed == @clashes_with(stack, outline) by { cases outline == @outline }
+    prove is_swallowed == @clashes_with(stack, outline)
     prove if @clashes_with(stack, outline) {
       capture.after.pieces.first() == Piece { outline: @outline, text: @text, layer: @layer }
     }

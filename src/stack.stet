@@ -77,12 +77,7 @@ pub fn Stack.exposed_strokes(self, preceding: Set<Stroke>, strokes: [Stroke]) ->
   claim result.is_prefix_of(strokes) and @exposes_at_most(preceding, strokes, result.size)
 
   var exposed: Size = 0
-  for at, dictionary in @dictionaries {
-    invariant exposed <= strokes.size
-    invariant every done in @dictionaries[..at] {
-      done.exposes_at_most(preceding, strokes, exposed)
-    }
-
+  for dictionary in @dictionaries {
     spec earlier = exposed
     for size in exposed + 1..min(strokes.size, dictionary.max_strokes) + 1 {
       invariant earlier <= exposed < size and exposed <= strokes.size

@@ -76,7 +76,6 @@ fn explore(stack: Stack, goal: Goal) -> List<Stop> {
   var candidates_by_place = Map<Size, List<Candidate>>(), done: Size = 0
   folded = goal.phrase.lower_ascii()
   while done < stops.size {
-    invariant stops.size > 0 and stops[0].progress == Progress {}
     invariant are_linked(stack, goal, stops) and are_numbered(stops, numbers)
     invariant every _, found in candidates_by_place { are_visible(stack, found) }
 
@@ -91,7 +90,6 @@ fn explore(stack: Stack, goal: Goal) -> List<Stop> {
       invariant done < stops.size
         and stops[0].progress == Progress {}
         and stops[done].progress == progress
-      invariant are_linked(stack, goal, stops) and are_numbered(stops, numbers)
 
       next = goal.progress_after(progress, candidate.steps) else continue
       if next.follows_bare and is_dead_end(goal, next, here) { continue }

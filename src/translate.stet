@@ -108,11 +108,6 @@ pub fn translate(stack: Stack, strokes: [Stroke]) -> Translation {
     invariant is_readable(stack, strokes) == (is_complete and is_readable(stack, rest))
     invariant if is_complete { steps + meaning(stack, rest) == meaning(stack, strokes) }
     invariant 0 <= stroke_count(pieces) <= strokes.size and rest == strokes[stroke_count(pieces)..]
-    invariant is_complete == pieces.all(done => done.layer is not none)
-    invariant steps == pieces.flat_map(done => done.steps())
-    invariant every i, done in pieces {
-      is_piece_at(stack, strokes, stroke_count(pieces[..i]), done)
-    }
 
     invariant if is_complete and not rest.is_empty() {
       last_match(stack, rest) == last_match(stack, strokes)

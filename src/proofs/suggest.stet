@@ -75,7 +75,6 @@ proof fn outline_along_link(
 
   join_is_longest(stack, from.preceding, first, to.preceding, rest, exposed, outline)
   ending: Outline = outline[first.size..]
-  prove outline[..first.size] == first and ending == rest.strokes()
   if stack.lookup(first) is some(entry) {
     met_after_leading(
       goal,
