@@ -210,7 +210,7 @@ fn main() {
   expect_reply(socket, translate("A/".repeat(1000) + "A"), `"complete":true`)
   expect_reply(socket, translate("A/".repeat(32_700) + "A"), "too_large")
   expect_reply(socket, write("common ".repeat(199) + "common"), "AZ/".repeat(199))
-  expect_reply(socket, write("many ".repeat(199) + "many", limit: 500), "too_large")
+  expect_reply(socket, write("many ".repeat(39) + "many", limit: 500), "too_large")
   expect_reply(socket, check("A/".repeat(32_700) + "TA"), "too_costly")
 
   // A lookup doesn't wait for slow searches that were sent before it.
