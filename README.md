@@ -7,9 +7,8 @@ phrase, and which word sequences a new entry would swallow.
     tmp/main --port 7460 --base sample/base.json --personal sample/personal.json --case sample/case.json
 
 It listens on 127.0.0.1 only. `--personal` and `--case` are optional. Case overrides personal, and
-personal overrides base. A dictionary is a JSON object from outlines to texts, as in Plover, but
-formatting commands such as `{^ing}` are plain text here. A saved edit takes effect in a few
-seconds. The server never writes to the files.
+personal overrides base. A dictionary is a JSON object from outlines to texts, as in Plover. A saved
+edit takes effect in a few seconds. The server never writes to the files.
 
 ## Requests
 A request is one JSON object in one datagram, and so is its reply. An optional integer `id` comes
@@ -24,8 +23,9 @@ From bash:
     > {"id":1,"op":"normalize","outline":"RHOG/KAT*/2"}
     < {"id":1,"ok":true,"outline":"HROG/KA*T/#T"}
 
-**translate** reads from the left by longest match. A stroke with no entry stays as steno, its
-piece has no `dictionary`, and `complete` is false.
+**translate** reads from the left by longest match. `text` is formatted, and `pieces` show entries
+as they're written. A stroke with no entry stays as steno, its piece has no `dictionary`, and
+`complete` is false.
 
     > {"op":"translate","outline":"-T/KA*T"}
     < {"ok":true,"outline":"-T/KA*T","text":"the cat","complete":true,"pieces":[{"outline":"-T","text":"the","dictionary":"base"},{"outline":"KA*T","text":"cat","dictionary":"personal"}]}
@@ -35,10 +35,25 @@ keys. The list is empty if there are none. Here the case dictionary hides `TKO`.
 
     > {"op":"write","text":"do it"}
     < {"ok":true,"outlines":["TKAO/T"]}
+    > {"op":"write","text":"the cats. Do it."}
+    < {"ok":true,"outlines":["-T/KAT/-S/TP-PL/TKAO/T/TP-PL","-T/KA*T/-S/TP-PL/TKAO/T/TP-PL"]}
+
+It finds every way through the formatting commands, with two restrictions:
+
+- Between two plain words, an outline never joins the second. It may join the first only if the
+  phrase begins with ASCII punctuation, and change the second's case only if it ends with some.
+- An entry made only of `{^}`, `{^^}`, `{-|}` or `{>}` is used only where the remaining entries
+  wouldn't do without it, and never straight after another. An entry with empty text is never joined
+  to the part before.
 
 **check** tries an entry in a `dictionary`, which is `personal` unless you say `case` or `base`.
 Each capture has the strokes, what they mean `before` and `after`, and what she could write
-`instead`, if anything. If the outline is taken, `replaces` or `hidden_by` gives that entry.
+`instead`, if anything. If the outline is taken, `replaces` or `hidden_by` gives that entry, as
+it's written.
+
+The proposed outline is itself a capture if the text would change, alone or between any entries that
+there could be. So `before` and `after` may be equal, and such captures come last. `instead` follows
+`write`, but joins and changes the case of plain words on either side as the captured strokes did.
 
     > {"op":"check","outline":"KAT/HROG","text":"catalog"}
     < {"ok":true,"outline":"KAT/HROG","capture_count":2,"captures":[{"outline":"KAT/HROG","before":"cat log","after":"catalog","instead":"KA*T/HROG"},{"outline":"KAT/HROG/EUBG","before":"cat logic","after":"catalog ick","instead":"KA*T/HROG/EUBG"}]}
@@ -46,6 +61,32 @@ Each capture has the strokes, what they mean `before` and `after`, and what she 
     < {"ok":true,"outline":"TKO","capture_count":0,"captures":[],"hidden_by":{"text":"Ms. Doe","dictionary":"case"}}
 
 `write` and `check` list up to 10 results, or up to `limit`, which is 1 to 500.
+
+## Formatting commands
+An entry with no command is one part, as it stands. In other entries, each run of plain text is a
+part, without its outer spaces. Parts have one space between them, unless a command joins them.
+Below, x is a part of one or more characters, with no brace or `^`.
+
+| Command | What it does |
+|-|-|
+| `{^x}` `{x^}` `{^x^}` | Joins x to the part before, the part after, or both |
+| `{^}` `{^^}` | Joins its neighbors |
+| `{-\|}` `{>}` | Capitalizes or lowers the next part's first character. The later command wins |
+| `{^~\|x}` `{~\|x^}` `{^~\|x^}` | Joins as above, leaves x's case alone, and passes a waiting command on |
+| `{,}` `{:}` `{;}` | Joins the mark to the part before |
+| `{.}` `{?}` `{!}` | Does the same, and capitalizes the next part |
+| `{&x}` | Joins x to the part before, if that's also of this form |
+
+The limits:
+
+- Reading starts in mid-sentence, with no capital waiting.
+- Spelling never changes: `make` with `{^ing}` is `makeing`.
+- Only English letters change case, and an untranslated stroke never does. But any part uses the
+  command up, apart from those with `~|`.
+- Anything else, such as `{#Return}` or an unmatched brace, is plain text, and never makes a file
+  bad.
+- If the dictionaries can spell words letter by letter, finding `instead` takes longer. A `check`
+  whose listed captures have some 3,000 words in all may then be `too_costly`.
 
 ## Strokes
 The keys are `#STKPWHRAO*EUFRPBLGTSDZ`, and `/` separates strokes. Left-hand keys go before the
@@ -71,8 +112,12 @@ or `too_large` has no warnings, which doesn't mean that the entry is safe.
 
 - **Suggestions.** Every outline in a reply to `write`, as it's spelled there, translates back to
   exactly that phrase. A capture's `instead` translates to its `before` with the proposed entry in
-  place (src/suggest.stet, src/protocol.stet). That an outline is found if there is one, and that
-  the easiest come first, are only tested.
+  place (src/suggest.stet, src/protocol.stet). That an outline is found if there is one, that the
+  easiest come first, and the second restriction on `write` are only tested.
+- **Neighbors.** Between two plain words, the entries of an outline from `write` keep to the first
+  restriction, and those of an `instead` give just the text that the captured entries did
+  (src/goal.stet). That's about spaces and capitals: a neighbor's strokes can still run into the
+  outline's to match a longer entry. Which characters are punctuation is only tested.
 - **Priority.** An outline means what the highest dictionary that has it says, so no translation or
   suggestion rests on a hidden entry (src/stack.stet). A proposal is hidden exactly when a higher
   dictionary has its outline (src/check.stet). Putting `hidden_by` and `replaces` in the reply is
@@ -84,13 +129,17 @@ or `too_large` has no warnings, which doesn't mean that the entry is safe.
   of keys, each key's bit and the list of vowels with the code, so those are only tested, as is the
   reason that's given for a refusal.
 - **Translation.** Each piece is the longest match from the left, or else one stroke in steno. The
-  text is the pieces' texts with a space between each two, whether or not it's complete. No stroke
-  is lost, repeated or moved (src/translate.stet). Copying `pieces` into the reply is only tested.
-- **Warnings.** If strokes translate completely today, and a proposed entry would change their text
-  or leave one untranslated, then a run of their entries is a capture. Every capture can be written
-  today, its `before` and `after` are its true translations, and the entry would change its text or
-  cut its last entry in two (src/check.stet). A reply counts them all, and lists the first `limit`.
-  Their order is only tested, as is making the proposal from the request's fields.
+  text is the pieces' parts, spaced and cased by the rules in src/format.stet, whether or not it's
+  complete. No stroke is lost, repeated or moved (src/translate.stet). Reading an entry's text as
+  parts and commands never panics (src/commands.stet), but that it reads them rightly is only
+  tested, and every claim about text rests on that. Copying `pieces` into the reply is only tested.
+- **Warnings.** If strokes translate completely today, and a proposed entry would change their text,
+  even by a space or a capital, or leave one untranslated, then a run of their entries is a capture.
+  Every capture can be written today, and its `before` and `after` are its true translations. The
+  entry would cut its last entry in two, or else change its text or the join or case that it leaves
+  waiting, after some text (src/check.stet). A reply counts them all, and lists the first `limit`.
+  That some neighbor would show each such change is only tested, as are the captures' order and
+  making the proposal from the request's fields.
 - **Files.** A file that's accepted gives a dictionary with all of its entries and no others
   (src/dictionary.stet). If any file is refused or can't be read, the whole load fails
   (src/files.stet). It's only tested that a good file is accepted and becomes active, that the old
@@ -101,5 +150,6 @@ wait for searches. The limits on time and memory are enforced at run time, where
 becomes an `internal` error.
 
 src/model.tests compares translations, suggestions, warnings and replies with a plain model, on
-random dictionaries. src/stroke.tests reads all 8,388,607 strokes, and shuffled keys and digits.
-test/run.stet runs the built server with 250,000 entries.
+random dictionaries, and src/format_model.tests does so with commands. src/stroke.tests reads all
+8,388,607 strokes, and shuffled keys and digits. test/run.stet runs the built server with 250,000
+entries, and writes 200 words through prefixes, suffixes and letters.

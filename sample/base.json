@@ -6,5 +6,7 @@
   "KAT": "cat",
   "HROG": "log",
   "HROG/EUBG": "logic",
-  "EUBG": "ick"
+  "EUBG": "ick",
+  "-S": "{^s}",
+  "TP-PL": "{.}"
 }
