@@ -1,3 +1,5 @@
+import ./commands { steps_of }
+import ./format { at_start, format, format_alike }
 import ./helpers { stack_of, with_commands }
 
 test "any text in a request gets a well-formed reply, which gets none itself" (
@@ -94,11 +96,15 @@ test "a bad stroke's message ends with the reason, at any length" (start: Text) 
 }
 
 test "check takes the proposed text exactly as it's given" (drawn: Text) {
-  for text in [drawn[..], "it", " it", "it ", "It"] {
+  for text in [drawn[..], "it", " it", "it ", "It", `{^}`, `i{^t}`, ` {#Return}`] {
     request = json.object().text("op", "check").text("outline", "T").text("text", text).finish()
     reply = json.decode<CheckReply>(reply_to(stack_of(`{"T":"it"}`), request))
-    expect reply.capture_count == if text == "it" { 0 } else { 1 }
-    expect reply.captures.all(capture => capture.after == text)
+    steps = steps_of(text)
+    has_commands = steps != [:part(:plain, text)]
+    is_same = if has_commands { format_alike(steps, steps_of("it")) } else { text == "it" }
+    after = if has_commands { format(at_start, steps).text } else { text }
+    expect reply.capture_count == if is_same { 0 } else { 1 }
+    expect reply.captures.all(capture => capture.after == after)
   }
 }
 
