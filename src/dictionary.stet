@@ -22,6 +22,7 @@ pub type Dictionary {
   pub readonly layer: Layer,
   pub readonly texts: Map<Outline, Text> = Map(),
   pub readonly max_strokes: Size = 0,
+  pub readonly has_commands: Bool = false,
   by_folded_text: Map<List<u8>, List<Outline>> = Map(),
   sizes_by_opening: Map<u32, List<Size>> = Map(),
   by_first_stroke: Map<Stroke, List<Outline>> = Map(),
@@ -48,7 +49,9 @@ pub fn Dictionary.add(edit self, outline: [Stroke], text: Str) {
 
   @max_strokes = max(@max_strokes, outline.size)
   @texts.put(outline, text)
-  folded = format(at_start, steps_of(text)).text.lower_ascii().into_bytes()
+  alone = format(at_start, steps_of(text)).text
+  if alone != text { @has_commands = true }
+  folded = alone.lower_ascii().into_bytes()
   if folded.be32(0) is some(opening) {
     @sizes_by_opening.get_or_insert(opening, []).push_unique(folded.size)
   }
@@ -69,15 +72,26 @@ pub fn Dictionary.add(edit self, outline: [Stroke], text: Str) {
 }
 
 // Adds the outline of each entry whose folded text is a prefix of this one.
-pub fn Dictionary.find_prefixes(self, folded: [u8], edit found: Set<Outline>) {
-  for size in 0..min(opening_size, folded.size + 1) {
-    found.extend(@by_folded_text.get(folded[..size]) else [])
-  }
-
+pub fn Dictionary.find_prefixes(self, folded: [u8], may_cut_word: Bool, edit found: Set<Outline>) {
+  for size in 0..opening_size { @find_prefix(folded, size, may_cut_word, edit found) }
   opening = folded.be32(0) else return
   for size in @sizes_by_opening.get(opening) else [] {
-    if size <= folded.size { found.extend(@by_folded_text.get(folded[..size]) else []) }
+    @find_prefix(folded, size, may_cut_word, edit found)
   }
+}
+
+fn Dictionary.find_prefix(
+  self,
+  folded: [u8],
+  size: Size,
+  may_cut_word: Bool,
+  edit found: Set<Outline>,
+) {
+  if size > folded.size or (size < folded.size and folded[size] != ' ' and not may_cut_word) {
+    return
+  }
+
+  found.extend(@by_folded_text.get(folded[..size]) else [])
 }
 
 pub fn Dictionary.outlines_starting_with(self, strokes: [Stroke]) -> List<Outline> {

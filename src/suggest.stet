@@ -127,10 +127,13 @@ data Candidate { steps: List<Step>, outlines: List<Frozen<Outline>> }
 fn candidates(stack: Stack, folded: [u8]) -> List<Candidate> {
   claim are_visible(stack, result)
 
+  may_cut_word = stack.dictionaries.any(dictionary => dictionary.has_commands)
   var outlines = Set<Outline>()
   for dictionary in stack.dictionaries {
-    dictionary.find_prefixes(folded, edit outlines)
-    if folded.strip_prefix(" ") is some(word) { dictionary.find_prefixes(word, edit outlines) }
+    dictionary.find_prefixes(folded, may_cut_word, edit outlines)
+    if folded.strip_prefix(" ") is some(word) {
+      dictionary.find_prefixes(word, may_cut_word, edit outlines)
+    }
   }
 
   // Only the visible entry's text counts, whichever dictionary the outline was found in.

@@ -66,6 +66,10 @@ test "a command that's hidden, or that a longer entry would take, isn't offered"
   expect offered(stack, "The").is_empty()
 }
 
+test "a suffix in one dictionary joins a word in another that has no commands" {
+  expect offered(stack_of(`{"WAUBG":"walk"}`, case: `{"-G":"{^ing}"}`), "walking") == ["WAUBG/-G"]
+}
+
 test "text that isn't ASCII is matched whole, and keeps its case" {
   stack = stack_of(`{"KAF":"caf","E":"{^é}","TE":"été","KPA":"{-|}"}`)
   expect offered(stack, "Café été") == ["KPA/KAF/E/TE"]
