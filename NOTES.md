@@ -1,11 +1,9 @@
 # Notes
 
 ## Open questions
-- **Should a command be offered just to keep two entries apart?** If `KAT/HROG` is "catalog", then
-  `{>}` between them would write "cat log". It isn't offered: whether the remaining entries would do
-  is judged by their texts, and not by reading their strokes again.
-- **Can an entry with empty text be part of the `instead` for a bare command?** An empty entry and
-  then `{-|}` capitalizes as `{-|}` does, but leaves a second space. Here it can't.
+- **Should the `instead` for a number join other digits as the number did?** If `#ST` is captured,
+  `TWEFL` ("12") is offered before `#S/#T`, though `TWEFL/3` is "12 3" and `#ST/3` was "123". As with
+  any `{&x}`, only what it does to plain words counts.
 
 ## Rules that must always hold
 1. Every outline that I'm offered for a phrase translates back to exactly that phrase, capitals
@@ -19,10 +17,16 @@
 7. An outline that I'm offered never disturbs the plain words around it. It may only join the first
    if the phrase begins with ASCII punctuation, and change the second's case if it ends with some.
    An `instead` does to them just what the captured strokes did.
+8. A number stroke that reads as digits gives exactly the digits that I pressed, each once, in steno
+   order.
+9. Strokes with no number stroke among them are read by my entries alone, or else left as steno.
 
 ## Other rules
 - Length beats priority: a two-stroke base entry beats a one-stroke case entry.
-- A word sequence is familiar if she can write it today with the active dictionaries.
+- A word sequence is familiar if she can write it today with the active dictionaries. That includes
+  number strokes, so a proposal that would change a number is warned of.
+- A number stroke that has an entry, in any dictionary, is only offered for that entry's text.
+- The number bar counts as a key when outlines are put in order.
 - In a stroke with no vowel or hyphen, the asterisk divides the hands. With no asterisk either, it
   has to be left-hand keys in steno order (`ST`), or have no S, T, P or R (`FG` is `-FG`).
 - A key on the wrong side (`TAK`), between vowels (`AKE`), repeated or in lower case is refused.
@@ -33,6 +37,9 @@
 - `~|` with nothing after it is ordinary text, so `{^~|^}` prints `~|`.
 - An entry with empty text is a part, so it takes a space and uses up a waiting capital. Spaces
   between commands aren't, so `{^} {-|}` is made only of commands.
+- A bare command isn't offered just to keep two entries apart. If `KAT/HROG` is "catalog", `{>}`
+  between them isn't offered for "cat log". The same goes for number strokes.
+- An entry with empty text isn't part of a bare command's `instead`, since it would add a space.
 - A waiting `{>}` counts as changing the next word's case, as `{-|}` does.
 - Two spellings of one outline in a file have to have the same text, and one spelling can't appear
   twice, or the file is bad. The message names the file, and the entry or else the line.
@@ -45,7 +52,8 @@
   any entries that there could be.
 - An entry that a proposal would cut in two is a capture even if its words come out the same, since
   its leftover strokes can join the next word. Those are listed last. Otherwise the fewest strokes
-  come first, then sequences with a case or personal entry, then the fewest keys.
+  come first, then sequences with a case or personal entry, then the fewest keys. A number stroke is
+  no such entry.
 - `normalize` and `translate` never wait for a search (`write` or `check`). Eight searches can be
   under way, and 256 more can wait. Any beyond those get no reply.
 - A datagram that doesn't begin as a JSON object, or that has an `ok` member, gets no reply.
