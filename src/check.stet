@@ -75,7 +75,8 @@ pub fn Proposal.captures(self, stack: Stack) -> List<Capture> {
     @clashes_with(stack, capture.outline)
       and capture.before == translate(stack, capture.outline)
       and capture.after == translate(@added_to(stack), capture.outline)
-      and capture.after.pieces.first() == Piece { outline: @outline, text: @text, layer: @layer }
+      and capture.after.pieces.first()
+        == Piece { outline: @outline, text: @text, source: :entry(@layer) }
   }
 
   // None is left out.
@@ -110,7 +111,8 @@ pub fn Proposal.captures(self, stack: Stack) -> List<Capture> {
     is_swallowed = @swallows(capture)
     prove is_swallowed == @clashes_with(stack, outline)
     prove if @clashes_with(stack, outline) {
-      capture.after.pieces.first() == Piece { outline: @outline, text: @text, layer: @layer }
+      capture.after.pieces.first()
+        == Piece { outline: @outline, text: @text, source: :entry(@layer) }
     }
 
     if is_swallowed { captures.push(capture) }
@@ -193,6 +195,6 @@ fn Proposal.swallows(self, candidate: Capture) -> Bool {
 
 // Changed words come first. Then come short sequences, and among those, ones with her own entries.
 fn Capture.rank(self) -> (Bool, Int, Bool, (Int, Int, [Stroke])) {
-  is_all_base = @before.pieces.all(piece => piece.layer == :base)
-  (@before.text == @after.text, @outline.size, is_all_base, effort(@outline))
+  has_own_entry = @before.pieces.any(piece => piece.source is :entry(:case | :personal))
+  (@before.text == @after.text, @outline.size, not has_own_entry, effort(@outline))
 }

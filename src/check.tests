@@ -1,4 +1,4 @@
-import ./helpers { stack_of, with_commands }
+import ./helpers { stack_of, with_commands, with_exhibits }
 import ./stroke { parse_outline }
 
 fn propose(written: Str, text: Str, layer: Layer = :personal) -> Proposal {
@@ -86,4 +86,24 @@ test "a capture whose own text stays the same comes last" {
   stack = stack_of(with_commands, personal: `{"-G/-S":"{^ings}"}`)
   expect propose("WAUBG/-G", `walking{-|}`).warnings(stack)
     == ["walkings > walking -S", "walking > walking"]
+}
+
+test "an entry for a number stroke replaces nothing, but captures its digits" {
+  stack = stack_of(with_exhibits)
+  layer = each(Layer.all)
+  expect propose("12", "twelve", layer).standing(stack) == :new
+  expect propose("12", "twelve", layer).warnings(stack) == ["12 > twelve"]
+  expect propose("12", `{&12}`, layer).warnings(stack).is_empty()
+
+  // This would no longer join the digits beside it.
+  expect propose("12", "12", layer).warnings(stack) == ["12 > 12"]
+}
+
+test "an entry swallows numbers as it does words, and they aren't her own entries" {
+  stack = stack_of(with_exhibits, personal: `{"2/-Z":"twos"}`)
+  expect propose("KPEUBT/12", "x").warnings(stack) == ["exhibit 12 > x"]
+  expect propose("1/2", "half").warnings(stack) == ["12 > half", "1 twos > half -Z"]
+
+  logs = stack_of(`{"HROG/-S":"logs"}`, case: `{"HROG/APB":"Logan"}`)
+  expect propose("1/HROG", "x").warnings(logs) == ["1 Logan > x APB", "1 logs > x -S"]
 }

@@ -96,7 +96,7 @@ fn page_of(entries: [Text], take start: Page = Page {}) -> Page {
 // Steno is in capitals already, so `{-|}` stands in for a case that never changes.
 fn transcript(rows: [Row], outline: [Stroke]) -> Text {
   typeset(pieces_of(rows, outline).flat_map(piece => {
-    if piece.layer is none { [`{-|}`, piece.text] } else { [piece.text] }
+    if piece.source == :steno { [`{-|}`, piece.text] } else { [piece.text] }
   }))
 }
 

@@ -15,3 +15,7 @@ pub const with_commands = `{"KWRE":"yes","SEUR":"sir","-T":"the","WAUBG":"walk",
   + `"EUPB":"in","KW-BG":"{,}","TP-PL":"{.}","P-P":"{^.^}","-G":"{^ing}","*G":"{^ing}",`
   + `"EUPBG":"ing","TPH":"{in^}","RE":"{re^}","KPA":"{-|}","TK-LS":"{^}","PHR":"Mr.{-|}",`
   + `"KW-GS":"{~|\"^}","KR-GS":"{^~|\"}","A*":"{>}{&a}","PW*":"{>}{&b}","R-R":"{#Return}"}`
+
+// A base dictionary with the words that go around numbers.
+pub const with_exhibits = `{"KPEUBT":"exhibit","AT":"at","-T":"the","TWEFL":"12","TP-PL":"{.}",`
+  + `"*T":"{^th}","A*":"{&A}","KHR-PB":"{^:^}","TKHRAR":"{$^}"}`

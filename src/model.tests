@@ -92,8 +92,8 @@ pub fn pieces_of(rows: [Row], outline: [Stroke]) -> List<Piece> {
     .filter(row => row.outline == outline.first_items(row.outline.size))
     .min_by(row => (-row.outline.size, row.layer != :case, row.layer != :personal))
   first = match best {
-    some(row) => Piece { outline: row.outline, text: row.text, layer: row.layer }
-    none => Piece { outline: outline[..1], text: steno(outline[..1]), layer: none }
+    some(row) => Piece { outline: row.outline, text: row.text, source: :entry(row.layer) }
+    none => Piece { outline: outline[..1], text: steno(outline[..1]), source: :steno }
   }
 
   [first] + pieces_of(rows, outline[first.outline.size..])
@@ -143,11 +143,8 @@ test "translation agrees with the model" (seed: u32) {
     expect translation.text == transcript(rows, outline)
     used = reading(rows, outline) else continue
     expect translation.text == text_of(rows, outline)
-    expect translation.pieces.filter_map(piece => Row {
-      layer: try piece.layer,
-      outline: piece.outline,
-      text: piece.text,
-    }) == used
+    expect translation.pieces
+      == used.map(row => Piece { outline: row.outline, text: row.text, source: :entry(row.layer) })
   }
 }
 

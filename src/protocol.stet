@@ -62,7 +62,7 @@ data CheckReply is Json {
   hidden_by: EntryReply?,
 }
 
-data PieceReply is Json { outline: Text, text: Text, dictionary: Layer? }
+data PieceReply is Json { outline: Text, text: Text, dictionary: Text? }
 data EntryReply is Json { text: Text, dictionary: Layer }
 
 // `instead` is the easiest way that would be left to write the captured words, with the same
@@ -269,6 +269,10 @@ fn pieces_of(translation: Translation) -> List<PieceReply> {
   translation.pieces.map(piece => PieceReply {
     outline: spell(piece.outline),
     text: piece.text,
-    dictionary: piece.layer,
+    dictionary: match piece.source {
+      :entry(layer) => layer.name
+      :number => "number"
+      :steno => none
+    },
   })
 }

@@ -1,6 +1,6 @@
 import ./commands { steps_of }
 import ./format { at_start, format, format_alike }
-import ./helpers { stack_of, with_commands }
+import ./helpers { stack_of, with_commands, with_exhibits }
 
 test "any text in a request gets a well-formed reply, which gets none itself" (
   outline: Text,
@@ -141,4 +141,22 @@ test "a bare command's `instead` adds no space" {
   expect reply_to(stack_of(`{"KPA":"{-|}","KPA*":"{-|}","O":""}`), request)
     .contains(`"before":"","after":"Kappa","instead":"KPA*"`)
   expect not reply_to(stack_of(`{"KPA":"{-|}","A":"{^}{-|}","O":""}`), request).contains("instead")
+}
+
+test "a number stroke is translated, and its piece's dictionary is `number`" {
+  expect reply_to(stack_of(with_exhibits), `{"op":"translate","outline":"KPEUBT/12"}`)
+    == `{"ok":true,"outline":"KPEUBT/#ST","text":"exhibit 12","complete":true,"pieces":[`
+      + `{"outline":"KPEUBT","text":"exhibit","dictionary":"base"},`
+      + `{"outline":"#ST","text":"12","dictionary":"number"}]}`
+}
+
+test "the number bar alone, or with a key that has no digit, is left as steno" {
+  expect reply_to(stack_of(with_exhibits), `{"op":"translate","outline":"#/1K/1*"}`)
+    == `{"ok":true,"outline":"#/#SK/#S*","text":"# #SK #S*","complete":false,"pieces":[`
+      + `{"outline":"#","text":"#"},{"outline":"#SK","text":"#SK"},{"outline":"#S*","text":"#S*"}]}`
+}
+
+test "`number` isn't a dictionary that an entry can go in" {
+  request = `{"op":"check","outline":"KAT","text":"cat","dictionary":"number"}`
+  expect reply_to(stack_of(with_exhibits), request).starts_with(`{"ok":false,"error":"bad_request"`)
 }

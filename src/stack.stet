@@ -1,5 +1,8 @@
-// The active dictionaries, and the two rules for searching them: priority and longest match.
+// The active dictionaries, and the two rules for searching them: priority and longest match. A
+// number stroke matches too, but any entry comes first.
+import ./commands { Step, steps_of }
 import ./dictionary { Dictionary, Layer }
+import ./number { digits_of, is_number_stroke }
 import ./stroke { Outline, Stroke }
 
 // A copy of a stack shares its dictionaries, so it's cheap.
@@ -43,12 +46,26 @@ pub spec fn Stack.is_visible(self, outline: [Stroke], entry: Entry) -> Bool {
     }
 }
 
-// Returns the number of strokes in the longest outline that `strokes` begins with, or 0 if no
-// dictionary has one.
+// Whether the outline has an entry, or is one number stroke.
+pub spec fn Stack.matches(self, outline: [Stroke]) -> Bool {
+  @has(outline) or (outline.size == 1 and is_number_stroke(outline[0]))
+}
+
+// Returns the steps of the outline's entry, or else those of its digits.
+pub fn Stack.steps_for(self, outline: [Stroke]) -> List<Step>? {
+  claim (result is not none) == @matches(outline)
+
+  if @lookup(outline) is some(entry) { return steps_of(entry.text) }
+  [stroke] = outline else return none
+  [:part(:glued, try digits_of(stroke))]
+}
+
+// Returns the number of strokes in the longest match that `strokes` begins with, or 0 if there's
+// none.
 pub fn Stack.longest_match(self, strokes: [Stroke]) -> Size {
   claim result <= strokes.size
-  claim if result > 0 { @has(strokes[..result]) }
-  claim every size in result + 1..=strokes.size { not @has(strokes[..size]) }
+  claim if result > 0 { @matches(strokes[..result]) }
+  claim every size in result + 1..=strokes.size { not @matches(strokes[..size]) }
 
   var longest: Size = 0
   for dictionary in @dictionaries {
@@ -57,6 +74,7 @@ pub fn Stack.longest_match(self, strokes: [Stroke]) -> Size {
     }
   }
 
+  if longest == 0 and strokes.first() is some(first) and digits_of(first) is not none { return 1 }
   longest
 }
 

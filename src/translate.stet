@@ -2,18 +2,25 @@
 import ./commands { Step, steps_of }
 import ./dictionary { Layer }
 import ./format { at_start, format, printed }
+import ./number { digits_of, is_number_stroke, pressed_digits }
 import ./stack { Stack }
 import ./stroke { Outline, Stroke, spells }
 
-// The strokes that one entry took, and its text as it's written. A stroke that begins no entry has
-// no layer, and its text is its own spelling.
-pub data Piece { outline: Outline, text: Text, layer: Layer? }
+pub type Source = entry(Layer) | number | steno
 
-// It's complete if an entry took every stroke.
+// The strokes that one entry took, and its text as it's written. For a stroke that begins no entry,
+// the text is its digits if it's a number stroke, and otherwise its own spelling.
+pub data Piece { outline: Outline, text: Text, source: Source }
+
+// It's complete if no stroke is left as steno.
 pub data Translation { text: Text, is_complete: Bool, pieces: List<Piece>, steps: List<Step> }
 
 pub fn Piece.steps(self) -> List<Step> {
-  if @layer is none { [:part(:steno, @text)] } else { steps_of(@text) }
+  match @source {
+    :entry(_) => steps_of(@text)
+    :number => [:part(:glued, @text)]
+    :steno => [:part(:steno, @text)]
+  }
 }
 
 // Whether taking the longest match, again and again from the left, uses up the strokes.
@@ -24,14 +31,14 @@ pub spec fn is_readable(stack: Stack, strokes: [Stroke]) -> Bool {
   if size == 0 { strokes.is_empty() } else { is_readable(stack, strokes[size..]) }
 }
 
-// The steps of those matches' entries.
+// The steps of those matches.
 pub spec fn meaning(stack: Stack, strokes: [Stroke]) -> [Step] {
   decreases strokes.size
 
   size = stack.longest_match(strokes)
   if size == 0 { return [] }
-  entry = stack.lookup(strokes[..size]) else return []
-  steps_of(entry.text) + meaning(stack, strokes[size..])
+  steps = stack.steps_for(strokes[..size]) else return []
+  steps + meaning(stack, strokes[size..])
 }
 
 // The strokes of the last of those matches.
@@ -56,18 +63,22 @@ pub spec fn is_boundary(stack: Stack, strokes: [Stroke], at: Int) -> Bool {
 }
 
 // Whether the piece is the visible entry for the longest match at this position, or else the one
-// stroke there, in steno.
+// stroke there, in digits or in steno.
 pub spec fn is_piece_at(stack: Stack, strokes: [Stroke], at: Int, piece: Piece) -> Bool {
   if not (0 <= at < strokes.size) { return false }
   rest = strokes[at..]
   size = stack.longest_match(rest)
   if size == 0 {
-    piece.layer is none and piece.outline == rest[..1] and spells(piece.text, rest[0])
-  } else {
-    piece.outline == rest[..size]
-      and stack.lookup(rest[..size]) is some(entry)
-      and piece.layer == entry.layer
+    piece.source == :steno and piece.outline == rest[..1] and spells(piece.text, rest[0])
+  } else if stack.lookup(rest[..size]) is some(entry) {
+    piece.source == :entry(entry.layer)
+      and piece.outline == rest[..size]
       and piece.text == entry.text
+  } else {
+    piece.source == :number
+      and piece.outline == rest[..1]
+      and is_number_stroke(rest[0])
+      and piece.text.bytes == pressed_digits(rest[0])
   }
 }
 
@@ -79,9 +90,13 @@ fn first_piece(stack: Stack, strokes: [Stroke]) -> Piece {
   claim is_piece_at(stack, strokes, 0, result)
 
   outline = strokes[..max(stack.longest_match(strokes), 1)]
-  match stack.lookup(outline) {
-    some(entry) => Piece { outline, text: entry.text, layer: entry.layer }
-    none => Piece { outline, text: strokes[0].spelling(), layer: none }
+  if stack.lookup(outline) is some(entry) {
+    return Piece { outline, text: entry.text, source: :entry(entry.layer) }
+  }
+
+  match digits_of(strokes[0]) {
+    some(digits) => Piece { outline, text: digits, source: :number }
+    none => Piece { outline, text: strokes[0].spelling(), source: :steno }
   }
 }
 
@@ -98,7 +113,7 @@ pub fn translate(stack: Stack, strokes: [Stroke]) -> Translation {
   // These hold even if some strokes have no entry.
   claim result.text.bytes == printed(at_start, result.steps)
   claim result.steps == result.pieces.flat_map(piece => piece.steps())
-  claim result.is_complete == result.pieces.all(piece => piece.layer is not none)
+  claim result.is_complete == result.pieces.all(piece => piece.source != :steno)
   claim every i, piece in result.pieces {
     is_piece_at(stack, strokes, stroke_count(result.pieces[..i]), piece)
   }
@@ -120,7 +135,7 @@ pub fn translate(stack: Stack, strokes: [Stroke]) -> Translation {
     piece = first_piece(stack, rest)
     rest = rest[piece.outline.size..]
     steps.append(piece.steps())
-    if piece.layer is none { is_complete = false }
+    if piece.source == :steno { is_complete = false }
     pieces.push(piece)
   }
 
