@@ -46,3 +46,16 @@ pub fn digits_of(stroke: Stroke) -> Text? {
 
   if text.is_empty() { none } else { text }
 }
+
+// Returns each number stroke whose digits the text begins with.
+pub fn number_strokes_at(text: [u8]) -> List<Stroke> {
+  var strokes = List<Stroke>(), bits = Key.number_bar.added_to(0)
+  for key in Key.all {
+    next = text.get(strokes.size) else break
+    if key.digit != next { continue }
+    bits = key.added_to(bits)
+    strokes.push(Stroke { bits })
+  }
+
+  strokes
+}

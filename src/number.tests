@@ -28,8 +28,22 @@ test "of all the strokes, one for each choice of digits is a number, and is writ
     digits = digits_of(stroke) else continue
     expect parse_stroke(digits) == stroke
     expect digits == "1234506789".bytes.filter(digit => digits.has(digit))
+    expect number_strokes_at(digits).size == digits.size
+    expect number_strokes_at(digits).last() == stroke
     count += 1
   }
 
   expect count == 1023
+}
+
+fn strokes_at(text: Str) -> List<Text> { number_strokes_at(text).map(stroke => stroke.spelling()) }
+
+test strokes_at {
+  "1998" => ["#S", "#S-T"]
+  "506"  => ["#A", "#AO", "#AOF"]
+  "60"   => ["#-F"]
+  "1 2"  => ["#S"]
+  "S1"   => []
+  "٣"    => []
+  ""     => []
 }

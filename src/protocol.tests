@@ -160,3 +160,11 @@ test "`number` isn't a dictionary that an entry can go in" {
   request = `{"op":"check","outline":"KAT","text":"cat","dictionary":"number"}`
   expect reply_to(stack_of(with_exhibits), request).starts_with(`{"ok":false,"error":"bad_request"`)
 }
+
+test "a captured number has an `instead`, and is neither replaced nor hiding" {
+  request =
+    `{"op":"check","outline":"19","text":"teen","dictionary":"` + each(Layer.all).name + `"}`
+  expect reply_to(stack_of(with_exhibits), request)
+    == `{"ok":true,"outline":"#S-T","capture_count":1,"captures":[`
+      + `{"outline":"#S-T","before":"19","after":"teen","instead":"#S/#-T"}]}`
+}

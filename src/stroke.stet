@@ -62,7 +62,7 @@ fn Stroke.key_count(self) -> Int { @bits.count_ones() }
 
 fn Key.is_in(self, bits: u32) -> Bool { ((bits >> Int(self)) & 1) == 1 }
 
-fn Key.added_to(self, bits: u32) -> u32 {
+pub fn Key.added_to(self, bits: u32) -> u32 {
   claim every other: Key { other.is_in(result) == (other == self or other.is_in(bits)) }
   claim if bits < 1 << 23 { 0 < result < 1 << 23 }
 

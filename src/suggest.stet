@@ -1,11 +1,13 @@
 // From text to strokes.
 //
 // The search first goes forward through the phrase, to find where each entry's text can lead. It
-// then comes back from the end, and puts the entries' outlines together.
+// then comes back from the end, and puts the entries' outlines together. A number stroke
+// that has no entry is tried just as an entry is.
 part proofs/suggest
 
 import ./commands { Step, steps_of }
 import ./goal { Goal, Place, Progress, met_after_leading }
+import ./number { number_strokes_at }
 import ./stack { Stack }
 import ./stroke { Outline, Stroke }
 import ./translate { is_readable, meaning, translate }
@@ -150,4 +152,17 @@ fn candidates(stack: Stack, folded: [u8]) -> List<Candidate> {
   }
 
   by_text.map((text, its_outlines) => Candidate { steps: steps_of(text), outlines: its_outlines })
+    + number_candidates(stack, folded.strip_prefix(" ") else folded)
+}
+
+// A number stroke that has an entry is found by that entry's text, if at all.
+fn number_candidates(stack: Stack, text: [u8]) -> List<Candidate> {
+  claim are_visible(stack, result)
+
+  number_strokes_at(text).filter_map(stroke => {
+    outline: Outline = [stroke]
+    if stack.has(outline) { return none }
+    steps = stack.steps_for(outline) else panic("a number stroke has digits")
+    Candidate { steps, outlines: [Frozen.of(outline)] }
+  })
 }

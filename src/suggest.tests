@@ -1,4 +1,4 @@
-import ./helpers { stack_of, with_commands }
+import ./helpers { stack_of, with_commands, with_exhibits }
 import ./stroke { spell }
 
 fn offered(stack: Stack, phrase: Str, limit: Size = 10) -> List<Text> {
@@ -74,4 +74,37 @@ test "text that isn't ASCII is matched whole, and keeps its case" {
   stack = stack_of(`{"KAF":"caf","E":"{^é}","TE":"été","KPA":"{-|}"}`)
   expect offered(stack, "Café été") == ["KPA/KAF/E/TE"]
   expect offered(stack, each("Été", "cafè")).is_empty()
+}
+
+fn offered_with_numbers(phrase: Str) -> List<Text> { offered(stack_of(with_exhibits), phrase) }
+
+test offered_with_numbers {
+  "12"         => ["#ST", "TWEFL", "#S/#T"]
+  "21"         => ["#T/#S"]
+  "at 4:30."   => ["AT/#H/KHR-PB/#PO/TP-PL", "AT/#H/KHR-PB/#P/#O/TP-PL"]
+  "exhibit 7A" => ["KPEUBT/#-P/A*"]
+  "3.5"        => []
+  "1 2"        => []
+  "12 3"       => ["TWEFL/#P"]
+  "506"        => ["#AOF", "#A/#OF", "#AO/#-F", "#A/#O/#-F"]
+}
+
+test "numbers need no commands, and no entries" {
+  expect offered(stack_of(`{"AT":"at"}`), "at 21 at") == ["AT/#T/#S/AT"]
+  expect offered(Stack(), "1234506789", limit: 1000).size == 512
+}
+
+test "a number stroke isn't offered where an entry would take it" {
+  expect offered(stack_of(`{"12":"dozen"}`), "12") == ["#S/#T"]
+  expect offered(stack_of(`{"1/2":"half"}`), "12") == ["#ST"]
+  expect offered(stack_of(`{"AT":"at","AT/1":"at once"}`), "at 12") == ["AT/#ST"]
+  expect offered(stack_of(`{"2/1":"odds","TK-LS":"{^}"}`), "21").is_empty()
+}
+
+test "a number stroke whose entry has its digits is offered once, and spaced as that entry is" {
+  stack = stack_of(`{"1":"1","2":"{&2}"}`)
+  expect offered(stack, "1") == ["#S"]
+  expect offered(stack, "22") == ["#T/#T"]
+  expect offered(stack, "12") == ["#ST"]
+  expect offered(stack, "1 2") == ["#S/#T"]
 }
