@@ -82,7 +82,7 @@ fn Page.add_atom(edit self, atom: Str) {
   }
 }
 
-fn typeset(entries: [Text]) -> Text { page_of(entries).text }
+pub fn typeset(entries: [Text]) -> Text { page_of(entries).text }
 
 fn page_of(entries: [Text], take start: Page = Page {}) -> Page {
   var page = start
@@ -94,13 +94,13 @@ fn page_of(entries: [Text], take start: Page = Page {}) -> Page {
 }
 
 // Steno is in capitals already, so `{-|}` stands in for a case that never changes.
-fn transcript(rows: [Row], outline: [Stroke]) -> Text {
+pub fn transcript(rows: [Row], outline: [Stroke]) -> Text {
   typeset(pieces_of(rows, outline).flat_map(piece => {
     if piece.source == :steno { [`{-|}`, piece.text] } else { [piece.text] }
   }))
 }
 
-fn entries_of(rows: [Row], outline: [Stroke]) -> List<Text>? {
+pub fn entries_of(rows: [Row], outline: [Stroke]) -> List<Text>? {
   (try reading(rows, outline)).map(row => row.text)
 }
 
@@ -173,9 +173,9 @@ fn is_bare(entry: Str) -> Bool {
 
 // What some entries make of a word on each side, with the second in either case. The texts can't
 // show that the second is joined to an empty part.
-data Around { lower: Text, upper: Text, joins_second: Bool = false }
+pub data Around { lower: Text, upper: Text, joins_second: Bool = false }
 
-fn between_words(entries: [Text]) -> Around {
+pub fn between_words(entries: [Text]) -> Around {
   Around {
     lower: typeset(["x"] + entries + ["y"]),
     upper: typeset(["x"] + entries + ["Y"]),
@@ -184,7 +184,7 @@ fn between_words(entries: [Text]) -> Around {
 }
 
 // Each result of `between_words` that write may give for a phrase.
-fn allowed_around(phrase: Str) -> List<Around> {
+pub fn allowed_around(phrase: Str) -> List<Around> {
   var starts: List<Text> = ["x "], ends: List<(Text, Text)> = [(" y", " Y")]
   if phrase.starts_with(".") or phrase.starts_with(",") { starts.push("x") }
   if phrase.ends_with(".") or phrase.ends_with(",") { ends.append([(" Y", " Y"), (" y", " y")]) }
@@ -219,7 +219,7 @@ fn attempts(rows: [Row], phrase: Str, run: [Row], page: Page) -> List<List<Row>>
   found
 }
 
-fn working_outlines(rows: [Row], phrase: Str, allowed: [Around]) -> List<Outline> {
+pub fn working_outlines(rows: [Row], phrase: Str, allowed: [Around]) -> List<Outline> {
   var outlines = List<Outline>()
   for run in attempts(rows, phrase, [], Page {}) {
     entries = run.map(row => row.text)
@@ -250,7 +250,7 @@ fn roomy_rows(edit rng: random.Rng) -> List<Row> {
 }
 
 // The model tries every run of entries, so it's only quick for a phrase of a few bytes.
-const max_phrase_size = 4
+pub const max_phrase_size = 4
 
 test "with commands, the suggestions are the easiest of all the outlines that may be offered" (
   seed: u32,

@@ -21,15 +21,29 @@ const strokes: List<Stroke> = [
   Stroke { bits: 0x8006 },
 ]
 
+// These are for number_model.tests. The first is the only one that isn't a number stroke.
+const spellings_with_bar: List<Text> = ["#K", "#S", "#T", "#ST"]
+
+pub const strokes_with_bar: List<Stroke> = [
+  Stroke { bits: 0x9 },
+  Stroke { bits: 0x3 },
+  Stroke { bits: 0x5 },
+  Stroke { bits: 0x7 },
+]
+
 const plain_texts: List<Text> = ["a", "a", "b", "b", "a b", "b a", "a a", ""]
 const phrases: List<Text> = ["a", "a b", "a  b", "b a a", "a a a", "a b a b", "b b a a b"]
 const highest_first: List<Layer> = [:case, :personal, :base]
 
 pub data Row { layer: Layer, outline: Outline, text: Text }
 
-pub fn random_row(edit rng: random.Rng, texts: [Text] = plain_texts) -> Row {
+pub fn random_row(
+  edit rng: random.Rng,
+  texts: [Text] = plain_texts,
+  alphabet: [Stroke] = strokes,
+) -> Row {
   var outline = Outline()
-  for _ in 0..[1, 1, 2, 2, 3][rng.below(5)] { outline.push(strokes[rng.below(3)]) }
+  for _ in 0..[1, 1, 2, 2, 3][rng.below(5)] { outline.push(alphabet[rng.below(alphabet.size)]) }
 
   Row { layer: highest_first[rng.below(3)], outline, text: texts[rng.below(texts.size)] }
 }
@@ -38,9 +52,13 @@ pub fn with_row(rows: [Row], row: Row) -> List<Row> {
   rows.filter(other => other.layer != row.layer or other.outline != row.outline) + [row]
 }
 
-pub fn random_rows(edit rng: random.Rng, texts: [Text] = plain_texts) -> List<Row> {
+pub fn random_rows(
+  edit rng: random.Rng,
+  texts: [Text] = plain_texts,
+  alphabet: [Stroke] = strokes,
+) -> List<Row> {
   var rows = List<Row>()
-  for _ in 0..rng.below(20) { rows = with_row(rows, random_row(edit rng, texts)) }
+  for _ in 0..rng.below(20) { rows = with_row(rows, random_row(edit rng, texts, alphabet)) }
 
   rows
 }
@@ -57,11 +75,11 @@ pub fn stack_from(rows: [Row]) -> Stack {
 }
 
 // Five strokes are enough for one entry to begin on the last stroke of another.
-pub fn every_outline() -> List<Outline> {
+pub fn every_outline(alphabet: [Stroke] = strokes) -> List<Outline> {
   var outlines: List<Outline> = [[]]
   for size in 0..5 {
     for shorter in outlines.filter(outline => outline.size == size) {
-      for stroke in strokes { outlines.push(shorter + [stroke]) }
+      for stroke in alphabet { outlines.push(shorter + [stroke]) }
     }
   }
 
@@ -100,7 +118,8 @@ pub fn pieces_of(rows: [Row], outline: [Stroke]) -> List<Piece> {
 }
 
 pub fn steno(outline: [Stroke]) -> Text {
-  outline.map(stroke => spellings[strokes.find(stroke) else panic("not a model stroke")]).join("/")
+  (known, written) = (strokes + strokes_with_bar, spellings + spellings_with_bar)
+  outline.map(stroke => written[known.find(stroke) else panic("not a model stroke")]).join("/")
 }
 
 fn transcript(rows: [Row], outline: [Stroke]) -> Text {

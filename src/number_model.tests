@@ -1,0 +1,113 @@
+// Compares number strokes with the plain models, on random dictionaries whose entries often take
+// them. To the models, a number stroke with no entry is one more row, whose text is `{&digits}`.
+import json
+import random
+import ./format_model {
+  allowed_around, between_words, entries_of, max_phrase_size, transcript, typeset, working_outlines,
+}
+import ./goal { Goal }
+import ./model {
+  Row, ask, every_outline, pieces_of, random_row, random_rows, reading, stack_from, steno,
+  strokes_with_bar, with_row,
+}
+import ./stroke { Stroke, parse_outline }
+import ./suggest { suggest }
+import ./translate { Piece, translate }
+
+const numbers: List<Text> = ["1", "2", "12"]
+const glue_marks = ascii_set(`{&}`)
+
+const texts: List<Text> = [
+  "a",
+  "1",
+  "12",
+  "2 1",
+  "",
+  `{&1}`,
+  `{&21}`,
+  `{&a}`,
+  `{^2}`,
+  `{1^}`,
+  `{^ ^}`,
+  `{^}`,
+  `{-|}`,
+  `{.}`,
+]
+
+fn with_numbers(rows: [Row]) -> List<Row> {
+  rows
+    + numbers
+      .map(digits => Row { layer: :base, outline: parse_outline(digits), text: "\{&{digits}}" })
+      .filter(number => rows.all(row => row.outline != number.outline))
+}
+
+test "with numbers, translation agrees with the model" (seed: u32) {
+  var rng = random.new(seed)
+  rows = random_rows(edit rng, texts, strokes_with_bar)
+  (stack, model) = (stack_from(rows), with_numbers(rows))
+  for outline in every_outline(strokes_with_bar) {
+    translation = translate(stack, outline)
+    expect translation.text == transcript(model, outline)
+    expect translation.is_complete == (reading(model, outline) is not none)
+    expect translation.pieces == pieces_of(model, outline).map(piece => {
+      if piece.source == :steno or rows.any(row => row.outline == piece.outline) { return piece }
+      Piece { outline: piece.outline, text: piece.text.trim_chars(glue_marks), source: :number }
+    })
+  }
+}
+
+// These leave the number strokes free, and can all be written together.
+fn rows_without_bar(edit rng: random.Rng) -> List<Row> {
+  List.filled_by(6, i => Row {
+    layer: :base,
+    outline: [Stroke { bits: u32(2 * i + 2) }],
+    text: texts[rng.below(texts.size)],
+  })
+}
+
+test "with numbers, the suggestions are the easiest of all the outlines that may be offered" (
+  seed: u32,
+) {
+  var rng = random.new(seed)
+  rows = random_rows(edit rng, texts, strokes_with_bar) + rows_without_bar(edit rng)
+  (stack, model) = (stack_from(rows), with_numbers(rows))
+  parts = texts + numbers + numbers
+  for _ in 0..8 {
+    drawn = List.filled_by(1 + rng.below(4), _ => parts[rng.below(parts.size)])
+    phrase = typeset(drawn).first_bytes(max_phrase_size)
+    working = working_outlines(model, phrase, allowed_around(phrase))
+    for limit in [1, 2, 500] {
+      expect suggest(stack, Goal { phrase }, limit) == working.first_items(limit)
+    }
+  }
+}
+
+test "numbers are captured as entries for them would be, but never replaced or hiding" (seed: u32) {
+  var rng = random.new(seed)
+  rows = random_rows(edit rng, texts, strokes_with_bar)
+  model = with_numbers(rows)
+  for _ in 0..5 {
+    row = random_row(edit rng, texts, strokes_with_bar)
+    changed = with_numbers(with_row(rows, row))
+    request = json.object()
+      .text("op", "check")
+      .text("outline", steno(row.outline))
+      .text("text", row.text)
+      .put("dictionary", row.layer)
+    reply = ask(stack_from(rows), copy request)
+    expect reply.at("captures").json() == ask(stack_from(model), request).at("captures").json()
+    expect ["replaces", "hidden_by"].any(name => reply.root().get(name) is not none)
+      == rows.any(other => other.outline == row.outline)
+
+    for capture in reply.at("captures").items() {
+      outline = parse_outline(capture.at("outline").text())
+      entries = entries_of(model, outline) else panic("a capture can be written today")
+      before = typeset(entries)
+      expect capture.at("before").text() == before
+      expect capture.at("after").text() == transcript(changed, outline)
+      if before.size > max_phrase_size { continue }
+      working = working_outlines(changed, before, [between_words(entries)])
+      expect capture.at("instead").opt_text() == working.first().map(easiest => steno(easiest))
+    }
+  }
+}
