@@ -8,6 +8,8 @@ spec fn carries_digit(key: Key) -> Bool {
 
 // Whether it has the number bar, at least one key that carries a digit, and no other key.
 pub spec fn is_number_stroke(stroke: Stroke) -> Bool {
+  opaque
+
   stroke.has(:number_bar)
     and (any key: Key { stroke.has(key) and carries_digit(key) })
     and every key: Key {
@@ -21,6 +23,8 @@ spec fn if_pressed(stroke: Stroke, key: Key, digit: u8) -> [u8] {
 
 // The digit of each key that's pressed, in steno order.
 pub spec fn pressed_digits(stroke: Stroke) -> [u8] {
+  opaque
+
   if_pressed(stroke, :left_s, '1')
     + if_pressed(stroke, :left_t, '2')
     + if_pressed(stroke, :left_p, '3')
@@ -35,12 +39,15 @@ pub spec fn pressed_digits(stroke: Stroke) -> [u8] {
 
 // Returns none if it isn't a number stroke.
 pub fn digits_of(stroke: Stroke) -> Text? {
+  claim never panics
   claim (result is not none) == is_number_stroke(stroke)
   claim if result is some(digits) { digits.bytes == pressed_digits(stroke) }
 
   if not stroke.has(:number_bar) { return none }
   var text = ""
-  for key in Key.all {
+  for place, key in Key.all {
+    invariant text.size <= place
+
     if stroke.has(key) and key != :number_bar { text.push(try key.digit) }
   }
 

@@ -51,13 +51,16 @@ pub spec fn Stack.matches(self, outline: [Stroke]) -> Bool {
   @has(outline) or (outline.size == 1 and is_number_stroke(outline[0]))
 }
 
-// Returns the steps of the outline's entry, or else those of its digits.
-pub fn Stack.steps_for(self, outline: [Stroke]) -> List<Step>? {
-  claim (result is not none) == @matches(outline)
+// The steps of the outline's entry, or else those of its digits.
+pub spec fn Stack.steps_for(self, outline: [Stroke]) -> [Step] {
+  opaque
 
   if @lookup(outline) is some(entry) { return steps_of(entry.text) }
-  [stroke] = outline else return none
-  [:part(:glued, try digits_of(stroke))]
+  if outline.size == 1 and digits_of(outline[0]) is some(digits) {
+    [:part(:glued, digits)]
+  } else {
+    []
+  }
 }
 
 // Returns the number of strokes in the longest match that `strokes` begins with, or 0 if there's
@@ -67,6 +70,16 @@ pub fn Stack.longest_match(self, strokes: [Stroke]) -> Size {
   claim if result > 0 { @matches(strokes[..result]) }
   claim every size in result + 1..=strokes.size { not @matches(strokes[..size]) }
 
+  longest = @longest_entry(strokes)
+  if longest == 0 and strokes.first() is some(first) and digits_of(first) is not none { return 1 }
+  longest
+}
+
+fn Stack.longest_entry(self, strokes: [Stroke]) -> Size {
+  claim result <= strokes.size
+  claim if result > 0 { @has(strokes[..result]) }
+  claim every size in result + 1..=strokes.size { not @has(strokes[..size]) }
+
   var longest: Size = 0
   for dictionary in @dictionaries {
     for size in longest + 1..min(strokes.size, dictionary.max_strokes) + 1 {
@@ -74,7 +87,6 @@ pub fn Stack.longest_match(self, strokes: [Stroke]) -> Size {
     }
   }
 
-  if longest == 0 and strokes.first() is some(first) and digits_of(first) is not none { return 1 }
   longest
 }
 

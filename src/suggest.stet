@@ -7,7 +7,7 @@ part proofs/suggest
 
 import ./commands { Step, steps_of }
 import ./goal { Goal, Place, Progress, met_after_leading }
-import ./number { number_strokes_at }
+import ./number { digits_of, number_strokes_at }
 import ./stack { Stack }
 import ./stroke { Outline, Stroke }
 import ./translate { is_readable, meaning, translate }
@@ -79,7 +79,7 @@ fn explore(stack: Stack, goal: Goal) -> List<Stop> {
   folded = goal.phrase.lower_ascii()
   while done < stops.size {
     invariant are_linked(stack, goal, stops) and are_numbered(stops, numbers)
-    invariant every _, found in candidates_by_place { are_visible(stack, found) }
+    invariant every _, found in candidates_by_place { are_matches(stack, found) }
 
     progress = stops[done].progress
     at = progress.place.at
@@ -105,6 +105,7 @@ fn explore(stack: Stack, goal: Goal) -> List<Stop> {
         invariant to < stops.size and stops[to].progress.place == place
         invariant are_linked(stack, goal, stops) and are_numbered(stops, numbers)
 
+        prove entry_leads(stack, goal, progress.place, first.value, place)
         stops[to].preceding.add(first.value[first.size - 1])
         stops[done].branches.push(Branch { first, to })
       }
@@ -122,11 +123,17 @@ fn is_dead_end(goal: Goal, progress: Progress, following: [Candidate]) -> Bool {
     and following.all(candidate => goal.progress_after(progress, candidate.steps) is none)
 }
 
-// An entry's text, and every outline that has it.
+// An entry's text or a number, and every outline that has it.
 data Candidate { steps: List<Step>, outlines: List<Frozen<Outline>> }
 
-// Returns the entries that could print the start of this text, or what follows a space there.
+// Returns whatever could print the start of this text, or what follows a space there.
 fn candidates(stack: Stack, folded: [u8]) -> List<Candidate> {
+  claim are_matches(stack, result)
+
+  entry_candidates(stack, folded) + number_candidates(stack, folded.strip_prefix(" ") else folded)
+}
+
+fn entry_candidates(stack: Stack, folded: [u8]) -> List<Candidate> {
   claim are_visible(stack, result)
 
   may_cut_word = stack.dictionaries.any(dictionary => dictionary.has_commands)
@@ -152,17 +159,16 @@ fn candidates(stack: Stack, folded: [u8]) -> List<Candidate> {
   }
 
   by_text.map((text, its_outlines) => Candidate { steps: steps_of(text), outlines: its_outlines })
-    + number_candidates(stack, folded.strip_prefix(" ") else folded)
 }
 
 // A number stroke that has an entry is found by that entry's text, if at all.
 fn number_candidates(stack: Stack, text: [u8]) -> List<Candidate> {
-  claim are_visible(stack, result)
+  claim are_matches(stack, result)
 
   number_strokes_at(text).filter_map(stroke => {
     outline: Outline = [stroke]
     if stack.has(outline) { return none }
-    steps = stack.steps_for(outline) else panic("a number stroke has digits")
-    Candidate { steps, outlines: [Frozen.of(outline)] }
+    digits = digits_of(stroke) else panic("a number stroke has digits")
+    Candidate { steps: [:part(:glued, digits)], outlines: [Frozen.of(outline)] }
   })
 }

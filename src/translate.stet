@@ -37,8 +37,7 @@ pub spec fn meaning(stack: Stack, strokes: [Stroke]) -> [Step] {
 
   size = stack.longest_match(strokes)
   if size == 0 { return [] }
-  steps = stack.steps_for(strokes[..size]) else return []
-  steps + meaning(stack, strokes[size..])
+  stack.steps_for(strokes[..size]) + meaning(stack, strokes[size..])
 }
 
 // The strokes of the last of those matches.
@@ -46,7 +45,7 @@ pub spec fn last_match(stack: Stack, strokes: [Stroke]) -> [Stroke] {
   decreases strokes.size
 
   claim result.size <= strokes.size and result == strokes[strokes.size - result.size..]
-  claim if is_readable(stack, strokes) and not strokes.is_empty() { stack.has(result) }
+  claim if is_readable(stack, strokes) and not strokes.is_empty() { stack.matches(result) }
 
   size = stack.longest_match(strokes)
   if size == 0 or size == strokes.size { strokes } else { last_match(stack, strokes[size..]) }

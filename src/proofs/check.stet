@@ -164,8 +164,8 @@ proof fn change_contains_clash(
       meaning(stack, strokes[size..]),
       meaning(changed, strokes[size..]),
     )
-  } else if stack.lookup(strokes[..size]) is some(entry) {
-    steps = steps_of(entry.text)
+  } else {
+    steps = stack.steps_for(strokes[..size])
     alike_in_turn(steps, steps, meaning(stack, strokes[size..]), meaning(changed, strokes[size..]))
   }
 

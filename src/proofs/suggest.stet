@@ -9,15 +9,27 @@ spec fn are_visible(stack: Stack, found: [Candidate]) -> Bool {
   }
 }
 
+spec fn are_matches(stack: Stack, found: [Candidate]) -> Bool {
+  every candidate in found {
+    every outline in candidate.outlines { reads_as(stack, outline.value, candidate.steps) }
+  }
+}
+
+spec fn reads_as(stack: Stack, outline: Outline, steps: [Step]) -> Bool {
+  opaque
+
+  stack.matches(outline) and stack.steps_for(outline) == steps
+}
+
 spec fn are_numbered(stops: [Stop], numbers: Map<Progress, Size>) -> Bool {
   every progress, number in numbers { number < stops.size and stops[number].progress == progress }
 }
 
-// Whether the outline's visible entry leads from one place to the other.
+// Whether the outline's visible entry, or its number, leads from one place to the other.
 spec fn entry_leads(stack: Stack, goal: Goal, from: Place, outline: Outline, to: Place) -> Bool {
   opaque
 
-  stack.lookup(outline) is some(entry) and goal.leads(from, steps_of(entry.text), to)
+  stack.matches(outline) and goal.leads(from, stack.steps_for(outline), to)
 }
 
 spec fn is_link(stack: Stack, goal: Goal, from: Stop, first: Outline, to: Stop) -> Bool {
@@ -75,15 +87,8 @@ proof fn outline_along_link(
 
   join_is_longest(stack, from.preceding, first, to.preceding, rest, exposed, outline)
   ending: Outline = outline[first.size..]
-  if stack.lookup(first) is some(entry) {
-    met_after_leading(
-      goal,
-      from.progress.place,
-      steps_of(entry.text),
-      to.progress.place,
-      meaning(stack, ending),
-    )
-  }
+  steps = stack.steps_for(first)
+  met_after_leading(goal, from.progress.place, steps, to.progress.place, meaning(stack, ending))
 }
 
 proof fn way_along_link(

@@ -29,7 +29,7 @@ pub proof fn join_is_longest(
   strokes: Outline,
 ) {
   require first.last() is some(last) and between.has(last), rest.is_shielded(stack, between)
-  require stack.has(first), strokes == first + rest.strokes()
+  require stack.matches(first), strokes == first + rest.strokes()
   require joins_cleanly(stack, preceding, first, rest, exposed)
 
   claim stack.longest_match(strokes) == first.size
