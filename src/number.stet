@@ -25,6 +25,8 @@ spec fn if_pressed(stroke: Stroke, key: Key, digit: u8) -> [u8] {
 pub spec fn pressed_digits(stroke: Stroke) -> [u8] {
   opaque
 
+  claim every digit in result { '0' <= digit <= '9' }
+
   if_pressed(stroke, :left_s, '1')
     + if_pressed(stroke, :left_t, '2')
     + if_pressed(stroke, :left_p, '3')

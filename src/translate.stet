@@ -1,9 +1,9 @@
 // From strokes to text.
 import ./commands { Step, steps_of }
 import ./dictionary { Layer }
-import ./format { at_start, format, printed }
+import ./format { Flow, at_start, format, printed }
 import ./number { digits_of, is_number_stroke, pressed_digits }
-import ./stack { Stack }
+import ./stack { Entry, Stack }
 import ./stroke { Outline, Stroke, spells }
 
 pub type Source = entry(Layer) | number | steno
@@ -139,4 +139,38 @@ pub fn translate(stack: Stack, strokes: [Stroke]) -> Translation {
   }
 
   Translation { text: format(at_start, steps).text, is_complete, pieces, steps }
+}
+
+// A number stroke is never left as steno. If it reads as digits, it prints just those that were
+// pressed, whatever comes before it.
+pub proof fn numbers_are_as_pressed(
+  stack: Stack,
+  strokes: [Stroke],
+  at: Int,
+  piece: Piece,
+  flow: Flow,
+) {
+  require is_piece_at(stack, strokes, at, piece)
+
+  spec digits = pressed_digits(strokes[at])
+  claim if is_number_stroke(strokes[at]) { piece.source != :steno }
+  claim if piece.source == :number {
+    piece.text.bytes == digits
+      and (printed(flow, piece.steps()) == digits or printed(flow, piece.steps()) == [' '] + digits)
+  }
+}
+
+// Anywhere but at a number stroke, the piece is the longest entry there, or else steno.
+pub proof fn others_are_read_by_entries(stack: Stack, strokes: [Stroke], at: Int, piece: Piece) {
+  require is_piece_at(stack, strokes, at, piece), not is_number_stroke(strokes[at])
+
+  spec rest = strokes[at..]
+  claim piece.outline.is_prefix_of(rest)
+  claim every size in piece.outline.size + 1..=rest.size { not stack.has(rest[..size]) }
+  claim match piece.source {
+    :entry(layer) => stack.is_visible(piece.outline, Entry { layer, text: piece.text })
+    :number => false
+    :steno =>
+      piece.outline.size == 1 and not stack.has(piece.outline) and spells(piece.text, rest[0])
+  }
 }
