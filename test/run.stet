@@ -144,6 +144,15 @@ fn expect_long_phrase_through_commands(socket: net.Socket) {
   }
 }
 
+// The personal dictionary has entries for many number strokes with a 5, such as #A and #TA.
+fn expect_long_numbers(socket: net.Socket) {
+  expect_reply(socket, translate("19/".repeat(999) + "19"), `"text":"` + "19".repeat(1000) + `"`)
+  expect_reply(socket, write("25"), `"outlines":[]`)
+  expect_reply(socket, write("w0 125 ".repeat(99) + "w0 125"), `["` + "A/#STA/".repeat(99))
+  expect_reply(socket, write("1".repeat(21_000), limit: 1), "#S/".repeat(20_999))
+  expect_reply(socket, write("1".repeat(65_400), limit: 1), "too_large")
+}
+
 fn count_waiting_replies(socket: net.Socket) -> Int {
   var bytes = List<u8>(), count = 0
   while tasks.limit_waits(1ms, () => Udp.receive(socket, edit bytes, 65_507)) is :ok(_, _) {
@@ -212,6 +221,7 @@ fn main() {
   expect_reply(socket, write("common ".repeat(199) + "common"), "AZ/".repeat(199))
   expect_reply(socket, write("many ".repeat(39) + "many", limit: 500), "too_large")
   expect_reply(socket, check("A/".repeat(32_700) + "TA"), "too_costly")
+  expect_long_numbers(socket)
 
   // A lookup doesn't wait for slow searches that were sent before it.
   for count in [1, 9] {
