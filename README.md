@@ -24,8 +24,8 @@ From bash:
     < {"id":1,"ok":true,"outline":"HROG/KA*T/#T"}
 
 **translate** reads from the left by longest match. `text` is formatted, and `pieces` show entries
-as they're written. A stroke with no entry stays as steno, its piece has no `dictionary`, and
-`complete` is false.
+as they're written. A stroke with no entry stays as steno, unless it's a number stroke (see
+Numbers). Its piece then has no `dictionary`, and `complete` is false.
 
     > {"op":"translate","outline":"-T/KA*T"}
     < {"ok":true,"outline":"-T/KA*T","text":"the cat","complete":true,"pieces":[{"outline":"-T","text":"the","dictionary":"base"},{"outline":"KA*T","text":"cat","dictionary":"personal"}]}
@@ -88,6 +88,23 @@ The limits:
 - If the dictionaries can spell words letter by letter, finding `instead` takes longer. A `check`
   whose listed captures have some 3,000 words in all may then be `too_costly`.
 
+## Numbers
+A number stroke has the number bar, at least one key that carries a digit, and no other key. Where
+no entry takes it, it gives its digits in steno order, which is `1234506789`. They're formatted as
+the x of `{&x}`, so `19/9/8` is `1998`. Replies spell it with `#` and letters.
+
+    > {"op":"translate","outline":"KAT/12"}
+    < {"ok":true,"outline":"KAT/#ST","text":"cat 12","complete":true,"pieces":[{"outline":"KAT","text":"cat","dictionary":"base"},{"outline":"#ST","text":"12","dictionary":"number"}]}
+    > {"op":"write","text":"the 1990s"}
+    < {"ok":true,"outlines":["-T/#S-T/#-T/#O/-S","-T/#S/#-T/#-T/#O/-S"]}
+
+- There is no reversing or doubling of digits. The one stroke `21` is `12`, so 21 is `2/1`, and 11
+  is `1/1`. `12EU` and `1-D` aren't number strokes.
+- `write` cuts digits in every way that steno order allows, and mixes them with entries. Number
+  strokes always join each other, so `1 2` needs an entry, such as `{^ ^}`, and so does `3.5`.
+- `check` warns of captured numbers as it does of words. But a number stroke isn't an entry: it's
+  never `replaces` or `hidden_by`, and `number` isn't a `dictionary` that a request can name.
+
 ## Strokes
 The keys are `#STKPWHRAO*EUFRPBLGTSDZ`, and `/` separates strokes. Left-hand keys go before the
 vowels or a hyphen, and right-hand keys after, in any order on each side. A stroke that could mean
@@ -128,11 +145,16 @@ or `too_large` has no warnings, which doesn't mean that the entry is safe.
   spelling of any outline reads back as that outline (src/stroke.stet). The rules share the table
   of keys, each key's bit and the list of vowels with the code, so those are only tested, as is the
   reason that's given for a refusal.
-- **Translation.** Each piece is the longest match from the left, or else one stroke in steno. The
-  text is the pieces' parts, spaced and cased by the rules in src/format.stet, whether or not it's
-  complete. No stroke is lost, repeated or moved (src/translate.stet). Reading an entry's text as
-  parts and commands never panics (src/commands.stet), but that it reads them rightly is only
-  tested, and every claim about text rests on that. Copying `pieces` into the reply is only tested.
+- **Translation.** Each piece is the longest entry from the left, or else one stroke, in digits or
+  in steno. The text is the pieces' parts, spaced and cased by the rules in src/format.stet, whether
+  or not it's complete. No stroke is lost, repeated or moved (src/translate.stet). Reading an
+  entry's text as parts and commands never panics (src/commands.stet), but that it reads them
+  rightly is only tested, and every claim about text rests on that. Copying `pieces` into the reply
+  is only tested.
+- **Numbers.** A number stroke that no entry takes prints exactly the digits of its keys, each once,
+  in steno order. Any other stroke is read by the entries alone, or left as steno (src/number.stet,
+  src/translate.stet). What's proved of suggestions, neighbors and warnings covers number strokes
+  as it does entries. That `write` finds every cut is only tested.
 - **Warnings.** If strokes translate completely today, and a proposed entry would change their text,
   even by a space or a capital, or leave one untranslated, then a run of their entries is a capture.
   Every capture can be written today, and its `before` and `after` are its true translations. The
@@ -150,6 +172,7 @@ wait for searches. The limits on time and memory are enforced at run time, where
 becomes an `internal` error.
 
 src/model.tests compares translations, suggestions, warnings and replies with a plain model, on
-random dictionaries, and src/format_model.tests does so with commands. src/stroke.tests reads all
-8,388,607 strokes, and shuffled keys and digits. test/run.stet runs the built server with 250,000
-entries, and writes 200 words through prefixes, suffixes and letters.
+random dictionaries, src/format_model.tests does so with commands, and src/number_model.tests with
+number strokes. src/stroke.tests reads all 8,388,607 strokes, and shuffled keys and digits.
+test/run.stet runs the built server with 250,000 entries. It writes 200 words through prefixes,
+suffixes and letters, and a number of 21,000 digits.
