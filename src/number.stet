@@ -47,9 +47,7 @@ pub fn digits_of(stroke: Stroke) -> Text? {
 
   if not stroke.has(:number_bar) { return none }
   var text = ""
-  for place, key in Key.all {
-    invariant text.size <= place
-
+  for key in Key.all {
     if stroke.has(key) and key != :number_bar { text.push(try key.digit) }
   }
 
