@@ -78,6 +78,7 @@ fn explore(stack: Stack, goal: Goal) -> List<Stop> {
   var candidates_by_place = Map<Size, List<Candidate>>(), done: Size = 0
   folded = goal.phrase.lower_ascii()
   while done < stops.size {
+    // Each branch so far prints the phrase from its own stop to the next.
     invariant are_linked(stack, goal, stops) and are_numbered(stops, numbers)
     invariant every _, found in candidates_by_place { are_matches(stack, found) }
 
@@ -89,10 +90,6 @@ fn explore(stack: Stack, goal: Goal) -> List<Stop> {
 
     here = candidates_by_place[at]
     for candidate in here {
-      invariant done < stops.size
-        and stops[0].progress == Progress {}
-        and stops[done].progress == progress
-
       next = goal.progress_after(progress, candidate.steps) else continue
       if next.follows_bare and is_dead_end(goal, next, here) { continue }
       spec place = next.place

@@ -106,6 +106,7 @@ proof fn way_along_link(
 
   claim is_way_from(stack, goal, from, way)
 
+  // This is what lets the next join be tested against just the way's exposed strokes.
   join_is_shielded(stack, from.preceding, first, to.preceding, rest, way)
   prove every outline: Outline {
     if outline == way.strokes() {
