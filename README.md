@@ -123,49 +123,52 @@ either hand is refused: `TS` may be `ST` or `T-S`.
 | `internal` | The server has a bug |
 
 ## What's proved, and what's tested
-These are proved for any dictionaries, and for requests of any size. The proofs cover work that
-finishes, from the bytes of a request to the JSON of its reply. A `check` that ends in `too_costly`
-or `too_large` has no warnings, which doesn't mean that the entry is safe.
+These rules are proved for any dictionaries, and for requests of any size, but a request may still
+be refused as `too_costly` or `too_large`. A `check` that's refused has no warnings, which doesn't
+mean that the entry is safe.
 
-- **Suggestions.** Every outline in a reply to `write`, as it's spelled there, translates back to
-  exactly that phrase. A capture's `instead` translates to its `before` with the proposed entry in
-  place (src/suggest.stet, src/protocol.stet). That an outline is found if there is one, that the
-  easiest come first, and the second restriction on `write` are only tested.
-- **Neighbors.** Between two plain words, the entries of an outline from `write` keep to the first
-  restriction, and those of an `instead` give just the text that the captured entries did
-  (src/goal.stet). That's about spaces and capitals: a neighbor's strokes can still run into the
-  outline's to match a longer entry. Which characters are punctuation is only tested.
+Every rule about an entry's text shares one gap: it's only tested that the formatting commands in
+that text are recognized as the table above says (src/commands.stet).
+
+- **Suggestions.** Every outline that `write` offers translates back to exactly that phrase. A
+  capture's `instead` translates to its `before` with the proposed entry in place (src/suggest.stet,
+  src/protocol.stet). It's only tested that every outline is found, that the easiest come first, and
+  that an entry such as `{^}` or `{-|}` is used only where it's needed.
+- **Neighbors.** Between two plain words, an outline from `write` never joins the second. It joins
+  the first only if the phrase begins with punctuation, and changes the second's case only if the
+  phrase ends with some. An `instead` spaces and capitalizes both words just as the captured strokes
+  did (src/goal.stet). All of this assumes that no longer entry matches across the outline and a
+  neighbor, which can happen: `HROG` is offered for "log" even if `KAT/HROG` is "catalog". Which
+  characters are punctuation is only tested.
 - **Priority.** An outline means what the highest dictionary that has it says, so no translation or
   suggestion rests on a hidden entry (src/stack.stet). A proposal is hidden exactly when a higher
   dictionary has its outline (src/check.stet). Putting `hidden_by` and `replaces` in the reply is
   only tested.
 - **Hands.** A stroke is accepted exactly when it follows the rules in src/notation.stet, where no
-  character can mean two keys. It then has every key that was written, on the hand that those rules
-  give, and no other but a digit's number bar. That includes `T`, `ST` and `*T`. The server's
-  spelling of any outline reads back as that outline (src/stroke.stet). The rules share the table
-  of keys, each key's bit and the list of vowels with the code, so those are only tested, as is the
-  reason that's given for a refusal.
-- **Translation.** Each piece is the longest entry from the left, or else one stroke, in digits or
-  in steno. The text is the pieces' parts, spaced and cased by the rules in src/format.stet, whether
-  or not it's complete. No stroke is lost, repeated or moved (src/translate.stet). Reading an
-  entry's text as parts and commands never panics (src/commands.stet), but that it reads them
-  rightly is only tested, and every claim about text rests on that. Copying `pieces` into the reply
-  is only tested.
+  character can mean two keys. It then has just the keys that were written, each on the hand that
+  those rules give, and the number bar if it has a digit. The server's spelling of any outline reads
+  back as that outline (src/stroke.stet). The keyboard itself is only tested: each key's letter and
+  hand, and which are vowels. So is the reason that's given for a refusal.
+- **Translation.** Strokes are read from the left, by the longest entry that fits. A stroke that no
+  entry takes is given as digits or left as steno, and none is lost, repeated or moved
+  (src/translate.stet). Spaces and capitals follow the rules in src/format.stet, even if some
+  strokes are left as steno. This is proved of the reply's `text` and `complete`. Its list of
+  `pieces` is only tested.
 - **Numbers.** A number stroke that no entry takes prints exactly the digits of its keys, each once,
   in steno order. Any other stroke is read by the entries alone, or left as steno (src/number.stet,
-  src/translate.stet). What's proved of suggestions, neighbors and warnings covers number strokes
-  as it does entries. That `write` finds every cut is only tested.
-- **Warnings.** If strokes translate completely today, and a proposed entry would change their text,
-  even by a space or a capital, or leave one untranslated, then a run of their entries is a capture.
-  Every capture can be written today, and its `before` and `after` are its true translations. The
-  entry would cut its last entry in two, or else change its text or the join or case that it leaves
-  waiting, after some text (src/check.stet). A reply counts them all, and lists the first `limit`.
-  That some neighbor would show each such change is only tested, as are the captures' order and
-  making the proposal from the request's fields.
+  src/translate.stet). The rules for suggestions, neighbors and warnings cover number strokes too.
+- **Warnings.** Take any strokes that translate completely today. If a proposed entry would change
+  their text, even by a space or a capital, or leave a stroke untranslated, then they contain one of
+  its captures. A reply counts every capture, and lists the first `limit`. Each can be written
+  today, and its `before` and `after` are its true translations (src/check.stet). Either the
+  proposal cuts the capture's last entry in two, or it differs from the capture in text or
+  formatting. It's only tested that some neighboring entry would show such a difference, that
+  captures are listed once and in order, and that the entry that's checked is the one in the request.
 - **Files.** A file that's accepted gives a dictionary with all of its entries and no others
   (src/dictionary.stet). If any file is refused or can't be read, the whole load fails
-  (src/files.stet). It's only tested that a good file is accepted and becomes active, that the old
-  dictionaries stay after a failure, and that the message names the entry.
+  (src/files.stet). It's only tested that an edit is noticed, that a good file is accepted and
+  becomes active, that the old dictionaries stay after a failure, and that the message names the
+  entry.
 
 Also only tested: the flags, the socket, ids, defaults, error replies, limits, and that lookups don't
 wait for searches. The limits on time and memory are enforced at run time, where a panic in a search
