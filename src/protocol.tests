@@ -168,3 +168,25 @@ test "a captured number has an `instead`, and is neither replaced nor hiding" {
     == `{"ok":true,"outline":"#S-T","capture_count":1,"captures":[`
       + `{"outline":"#S-T","before":"19","after":"teen","instead":"#S/#-T"}]}`
 }
+
+// Returns the `instead` of the one capture, which has to be the proposed outline.
+fn instead_of(stack: Stack, outline: Str, text: Str) -> Text? {
+  request = json.object().text("op", "check").text("outline", outline).text("text", text).finish()
+  reply = json.decode<CheckReply>(reply_to(stack, request))
+  expect reply.captures.map(capture => capture.outline) == [reply.outline]
+  reply.captures[0].instead
+}
+
+test "`instead` joins the digits beside it just if the captured strokes did" {
+  stack = stack_of(`{"TWEFL":"12"}`)
+  expect instead_of(stack, "12", each("dozen", "12")) == "#S/#T"
+  expect instead_of(stack, "TWEFL", "twelve") is none
+  expect reply_to(stack, `{"op":"write","text":"12"}`)
+    == `{"ok":true,"outlines":["#ST","TWEFL","#S/#T"]}`
+}
+
+test "`instead` passes a waiting capital on if the captured strokes did" {
+  quotes = `{"KW-GS":"{~|\"^}","KW*":"{\"^}"`
+  expect instead_of(stack_of(quotes + `,"KW-RBGS":"{~|\"^}"}`), "KW-GS", "question") == "KW-RBGS"
+  expect instead_of(stack_of(quotes + "}"), "KW-GS", "question") is none
+}
