@@ -128,3 +128,13 @@ pub proof fn alike_in_turn(ours: [Step], theirs: [Step], our_rest: [Step], their
     formats_in_turn(flow, theirs, their_rest)
   }
 }
+
+// Swapping steps for ones that are alike changes no text, whatever is written on either side.
+pub proof fn alike_between(left: [Step], ours: [Step], theirs: [Step], right: [Step]) {
+  require are_alike(ours, theirs)
+
+  claim printed(at_start, left + ours + right) == printed(at_start, left + theirs + right)
+
+  alike_in_turn(left, left, ours, theirs)
+  alike_in_turn(left + ours, left + theirs, right, right)
+}

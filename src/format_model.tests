@@ -115,11 +115,12 @@ test "formatted translation agrees with the model" (seed: u32) {
   }
 }
 
+const lefts: List<Text> = ["x", `{x^}`, `{&x}`]
+const commands: List<Text> = [`{^~|x}`, `{-|}`, `{>}`]
+const rights: List<Text> = ["y", "Y", `{&y}`]
+
 // Whether some neighbors show a difference.
 fn can_differ(before: [Text], after: [Text]) -> Bool {
-  lefts: List<Text> = ["x", `{x^}`, `{&x}`]
-  commands: List<Text> = [`{^~|x}`, `{-|}`, `{>}`]
-  rights: List<Text> = ["y", "Y", `{&y}`]
   typeset(before) != typeset(after) or lefts.any(left => rights.any(right => {
     typeset([left] + before + [right]) != typeset([left] + after + [right])
       or commands.any(command => {
@@ -173,9 +174,9 @@ fn is_bare(entry: Str) -> Bool {
 
 // What some entries make of a word on each side, with the second in either case. The texts can't
 // show that the second is joined to an empty part.
-pub data Around { lower: Text, upper: Text, joins_second: Bool = false }
+data Around { lower: Text, upper: Text, joins_second: Bool = false }
 
-pub fn between_words(entries: [Text]) -> Around {
+fn between_words(entries: [Text]) -> Around {
   Around {
     lower: typeset(["x"] + entries + ["y"]),
     upper: typeset(["x"] + entries + ["Y"]),
@@ -184,7 +185,7 @@ pub fn between_words(entries: [Text]) -> Around {
 }
 
 // Each result of `between_words` that write may give for a phrase.
-pub fn allowed_around(phrase: Str) -> List<Around> {
+fn allowed_around(phrase: Str) -> List<Around> {
   var starts: List<Text> = ["x "], ends: List<(Text, Text)> = [(" y", " Y")]
   if phrase.starts_with(".") or phrase.starts_with(",") { starts.push("x") }
   if phrase.ends_with(".") or phrase.ends_with(",") { ends.append([(" Y", " Y"), (" y", " y")]) }
@@ -198,7 +199,9 @@ pub fn allowed_around(phrase: Str) -> List<Around> {
 fn has_idle_entry(entries: [Text]) -> Bool {
   [.., bare, last] = entries else return false
   others = entries[..entries.size - 2] + [last]
-  is_bare(bare) and page_of(["x"] + others) == page_of(["x"] + entries)
+  is_bare(bare) and lefts.all(left => commands.all(command => {
+    page_of([left, command] + others) == page_of([left, command] + entries)
+  }))
 }
 
 // Returns each run of entries that extends this one and gives the phrase, whatever it does to the
@@ -219,13 +222,26 @@ fn attempts(rows: [Row], phrase: Str, run: [Row], page: Page) -> List<List<Row>>
   found
 }
 
-pub fn working_outlines(rows: [Row], phrase: Str, allowed: [Around]) -> List<Outline> {
+// Returns the outlines that write may offer, easiest first.
+pub fn working_outlines(rows: [Row], phrase: Str) -> List<Outline> {
+  allowed = allowed_around(phrase)
+  outlines_where(rows, phrase, entries => {
+    typeset(entries) == phrase and allowed.has(between_words(entries))
+  })
+}
+
+// Returns the outlines that may be an `instead` for the captured entries, easiest first.
+pub fn stand_ins(rows: [Row], captured: [Text]) -> List<Outline> {
+  outlines_where(rows, typeset(captured), entries => not can_differ(captured, entries))
+}
+
+fn outlines_where(rows: [Row], phrase: Str, would_do: fn([Text]) -> Bool) -> List<Outline> {
   var outlines = List<Outline>()
   for run in attempts(rows, phrase, [], Page {}) {
     entries = run.map(row => row.text)
-    if not would_do(entries, phrase, allowed) { continue }
+    if not would_do(entries) { continue }
     has_needless_entry = any i, entry in entries {
-      is_bare(entry) and would_do(entries[..i] + entries[i + 1..], phrase, allowed)
+      is_bare(entry) and would_do(entries[..i] + entries[i + 1..])
     }
 
     if not has_needless_entry { outlines.push(run.flat_map(row => row.outline)) }
@@ -234,10 +250,6 @@ pub fn working_outlines(rows: [Row], phrase: Str, allowed: [Around]) -> List<Out
   outlines.sorted_by(
     outline => (outline.size, outline.sum(stroke => stroke.bits.count_ones()), outline[..])
   )
-}
-
-fn would_do(entries: [Text], phrase: Str, allowed: [Around]) -> Bool {
-  typeset(entries) == phrase and allowed.has(between_words(entries))
 }
 
 // Three strokes leave few entries that can be written together, so here each text has its own.
@@ -261,14 +273,16 @@ test "with commands, the suggestions are the easiest of all the outlines that ma
   for _ in 0..8 {
     drawn = List.filled_by(1 + rng.below(4), _ => rng.choice(rows)?.text else "a")
     phrase = typeset(drawn).first_bytes(max_phrase_size)
-    working = working_outlines(rows, phrase, allowed_around(phrase))
+    working = working_outlines(rows, phrase)
     for limit in [1, 2, 500] {
       expect suggest(stack, Goal { phrase }, limit) == working.first_items(limit)
     }
   }
 }
 
-test "with a captured outline's edges, the suggestions are the easiest that keep them" (seed: u32) {
+test "for captured strokes, the suggestions are the easiest that no neighbors can tell from them" (
+  seed: u32,
+) {
   var rng = random.new(seed)
   rows = roomy_rows(edit rng)
   stack = stack_from(rows)
@@ -277,8 +291,7 @@ test "with a captured outline's edges, the suggestions are the easiest that keep
     before = translate(stack, captured.flat_map(row => row.outline))
     if before.text.size > max_phrase_size { continue }
     expect suggest(stack, Goal { phrase: before.text, edges: edges_of(before.steps) }, 500)
-      == working_outlines(rows, before.text, [between_words(captured.map(row => row.text))])
-        .first_items(500)
+      == stand_ins(rows, captured.map(row => row.text)).first_items(500)
   }
 }
 
@@ -299,7 +312,7 @@ test "with commands, a reply's `instead` is the model's" (seed: u32) {
       before = typeset(entries)
       expect capture.at("before").text() == before
       if before.size > max_phrase_size { continue }
-      working = working_outlines(with_row(rows, row), before, [between_words(entries)])
+      working = stand_ins(with_row(rows, row), entries)
       expect capture.at("instead").opt_text() == working.first().map(easiest => steno(easiest))
     }
   }

@@ -3,7 +3,7 @@
 import json
 import random
 import ./format_model {
-  allowed_around, between_words, entries_of, max_phrase_size, transcript, typeset, working_outlines,
+  entries_of, max_phrase_size, stand_ins, transcript, typeset, working_outlines,
 }
 import ./goal { Goal }
 import ./model {
@@ -75,7 +75,7 @@ test "with numbers, the suggestions are the easiest of all the outlines that may
   for _ in 0..8 {
     drawn = List.filled_by(1 + rng.below(4), _ => parts[rng.below(parts.size)])
     phrase = typeset(drawn).first_bytes(max_phrase_size)
-    working = working_outlines(model, phrase, allowed_around(phrase))
+    working = working_outlines(model, phrase)
     for limit in [1, 2, 500] {
       expect suggest(stack, Goal { phrase }, limit) == working.first_items(limit)
     }
@@ -106,7 +106,7 @@ test "numbers are captured as entries for them would be, but never replaced or h
       expect capture.at("before").text() == before
       expect capture.at("after").text() == transcript(changed, outline)
       if before.size > max_phrase_size { continue }
-      working = working_outlines(changed, before, [between_words(entries)])
+      working = stand_ins(changed, entries)
       expect capture.at("instead").opt_text() == working.first().map(easiest => steno(easiest))
     }
   }

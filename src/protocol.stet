@@ -1,12 +1,14 @@
 // The wire format. A request is one JSON object in one datagram, and so is its reply.
 import json { Json }
 import ./check { Capture, Proposal }
+import ./commands { Step }
 import ./dictionary { Layer }
+import ./format { are_alike }
 import ./goal { Goal, edges_of }
 import ./stack { Entry, Stack }
 import ./stroke { Outline, outline_reads_back, parse_outline, spell, spells_outline }
 import ./suggest { suggest, writes }
-import ./translate { Translation, translate }
+import ./translate { Translation, is_readable, meaning, translate }
 
 // The most that UDP carries over IPv4.
 pub const max_datagram_size = 65_507
@@ -239,13 +241,23 @@ fn answer_check(stack: Stack, query: ProposalQuery) -> CheckReply {
   }
 }
 
-// `instead` has to read back with the proposed entry in place, and keep the captured edges.
+// Whether an outline, as it's written in a reply, reads as these steps do, whatever is around it.
+spec fn reads_like(stack: Stack, written: [u8], steps: [Step]) -> Bool {
+  any outline: Outline {
+    spells_outline(written, outline)
+      and is_readable(stack, outline)
+      and are_alike(meaning(stack, outline), steps)
+  }
+}
+
+// With the proposed entry in place, `instead` has to read as the captured strokes did.
 spec fn CaptureReply.reports(self, capture: Capture, changed: Stack) -> Bool {
   spells_outline(@outline, capture.outline)
     and @before == capture.before.text
     and @after == capture.after.text
     and if @instead is some(written) {
       reads_back(changed, written, Goal { phrase: @before, edges: edges_of(capture.before.steps) })
+        and reads_like(changed, written, capture.before.steps)
     } else {
       true
     }
