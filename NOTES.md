@@ -1,9 +1,7 @@
 # Notes
 
 ## Open questions
-- **Should the `instead` for a number join other digits as the number did?** If `#ST` is captured,
-  `TWEFL` ("12") is offered before `#S/#T`, though `TWEFL/3` is "12 3" and `#ST/3` was "123". As with
-  any `{&x}`, only what it does to plain words counts.
+None.
 
 ## Rules that must always hold
 1. Every outline that I'm offered for a phrase translates back to exactly that phrase, capitals
@@ -16,10 +14,11 @@
 6. A broken dictionary file never replaces a working one, and is never half loaded.
 7. An outline that I'm offered never disturbs the plain words around it. It may only join the first
    if the phrase begins with ASCII punctuation, and change the second's case if it ends with some.
-   An `instead` does to them just what the captured strokes did.
 8. A number stroke that reads as digits gives exactly the digits that I pressed, each once, in steno
    order.
 9. Strokes with no number stroke among them are read by my entries alone, or else left as steno.
+10. An `instead` reads just as the captured strokes did, whatever I write on either side, unless a
+    longer entry matches across them.
 
 ## Other rules
 - Length beats priority: a two-stroke base entry beats a one-stroke case entry.
@@ -40,6 +39,8 @@
 - A bare command isn't offered just to keep two entries apart. If `KAT/HROG` is "catalog", `{>}`
   between them isn't offered for "cat log". The same goes for number strokes.
 - An entry with empty text isn't part of a bare command's `instead`, since it would add a space.
+- A bare command is needed in an `instead` if any neighbor could show the difference, so `{>}` and
+  then "a" can stand for `{>}a`.
 - A waiting `{>}` counts as changing the next word's case, as `{-|}` does.
 - Two spellings of one outline in a file have to have the same text, and one spelling can't appear
   twice, or the file is bad. The message names the file, and the entry or else the line.

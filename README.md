@@ -52,8 +52,12 @@ Each capture has the strokes, what they mean `before` and `after`, and what she 
 it's written.
 
 The proposed outline is itself a capture if the text would change, alone or between any entries that
-there could be. So `before` and `after` may be equal, and such captures come last. `instead` follows
-`write`, but joins and changes the case of plain words on either side as the captured strokes did.
+there could be. So `before` and `after` may be equal, and such captures come last.
+
+`instead` is the easiest outline that reads as the captured strokes did, alone and between any
+entries or number strokes that there could be. It keeps to the second of `write`'s restrictions. If
+there's no such outline it's left out, even if `write` would find the text. An entry "12" can't
+stand for the number stroke `12`, which joins the digits beside it.
 
     > {"op":"check","outline":"KAT/HROG","text":"catalog"}
     < {"ok":true,"outline":"KAT/HROG","capture_count":2,"captures":[{"outline":"KAT/HROG","before":"cat log","after":"catalog","instead":"KA*T/HROG"},{"outline":"KAT/HROG/EUBG","before":"cat logic","after":"catalog ick","instead":"KA*T/HROG/EUBG"}]}
@@ -136,8 +140,9 @@ that text are recognized as the table above says (src/commands.stet).
   that an entry such as `{^}` or `{-|}` is used only where it's needed.
 - **Neighbors.** Between two plain words, an outline from `write` never joins the second. It joins
   the first only if the phrase begins with punctuation, and changes the second's case only if the
-  phrase ends with some. An `instead` spaces and capitalizes both words just as the captured strokes
-  did (src/goal.stet). All of this assumes that no longer entry matches across the outline and a
+  phrase ends with some (src/goal.stet). An `instead` gives just the text that the captured strokes
+  did, whatever is written on either side (src/protocol.stet).
+  All of this assumes that no longer entry matches across the outline and a
   neighbor, which can happen: `HROG` is offered for "log" even if `KAT/HROG` is "catalog". Which
   characters are punctuation is only tested.
 - **Priority.** An outline means what the highest dictionary that has it says, so no translation or

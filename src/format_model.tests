@@ -2,7 +2,7 @@
 import json
 import random
 import ./check { Proposal }
-import ./goal { Goal, edges_of }
+import ./goal { Goal }
 import ./model {
   Row, ask, every_outline, pieces_of, random_row, random_rows, reading, stack_from, steno, with_row,
 }
@@ -195,20 +195,22 @@ fn allowed_around(phrase: Str) -> List<Around> {
   }))
 }
 
-// Whether the bare entry before the last has left no trace, so that nothing later could need it.
-fn has_idle_entry(entries: [Text]) -> Bool {
+// Whether the bare entry before the last has left no trace on any of these pages, so that nothing
+// later could need it.
+fn has_idle_entry(entries: [Text], starts: [Page]) -> Bool {
   [.., bare, last] = entries else return false
   others = entries[..entries.size - 2] + [last]
-  is_bare(bare) and lefts.all(left => commands.all(command => {
-    page_of([left, command] + others) == page_of([left, command] + entries)
-  }))
+  is_bare(bare) and starts.all(start => page_of(others, start) == page_of(entries, start))
 }
 
 // Returns each run of entries that extends this one and gives the phrase, whatever it does to the
 // words around it. `page` is what the run has written.
-fn attempts(rows: [Row], phrase: Str, run: [Row], page: Page) -> List<List<Row>> {
+fn attempts(rows: [Row], phrase: Str, starts: [Page], run: [Row], page: Page) -> List<List<Row>> {
   entries = run.map(row => row.text)
-  if has_idle_entry(entries) or reading(rows, run.flat_map(row => row.outline)) != run { return [] }
+  if has_idle_entry(entries, starts) or reading(rows, run.flat_map(row => row.outline)) != run {
+    return []
+  }
+
   var found = List<List<Row>>()
   if page.text == phrase and not run.is_empty() { found.push(run) }
   for row in rows {
@@ -216,7 +218,7 @@ fn attempts(rows: [Row], phrase: Str, run: [Row], page: Page) -> List<List<Row>>
     if not phrase.starts_with(next.text) { continue }
     if entries.last() is some(last) and is_bare(last) and is_bare(row.text) { continue }
     if row.text == "" and between_words(entries).joins_second { continue }
-    found.append(attempts(rows, phrase, run + [row], next))
+    found.append(attempts(rows, phrase, starts, run + [row], next))
   }
 
   found
@@ -225,19 +227,26 @@ fn attempts(rows: [Row], phrase: Str, run: [Row], page: Page) -> List<List<Row>>
 // Returns the outlines that write may offer, easiest first.
 pub fn working_outlines(rows: [Row], phrase: Str) -> List<Outline> {
   allowed = allowed_around(phrase)
-  outlines_where(rows, phrase, entries => {
+  outlines_where(rows, phrase, [page_of(["x"])], entries => {
     typeset(entries) == phrase and allowed.has(between_words(entries))
   })
 }
 
 // Returns the outlines that may be an `instead` for the captured entries, easiest first.
 pub fn stand_ins(rows: [Row], captured: [Text]) -> List<Outline> {
-  outlines_where(rows, typeset(captured), entries => not can_differ(captured, entries))
+  starts = lefts.flat_map(left => commands.map(command => page_of([left, command])))
+  outlines_where(rows, typeset(captured), starts, entries => not can_differ(captured, entries))
 }
 
-fn outlines_where(rows: [Row], phrase: Str, would_do: fn([Text]) -> Bool) -> List<Outline> {
+// `starts` has each page that the outline may be written on.
+fn outlines_where(
+  rows: [Row],
+  phrase: Str,
+  starts: [Page],
+  would_do: fn([Text]) -> Bool,
+) -> List<Outline> {
   var outlines = List<Outline>()
-  for run in attempts(rows, phrase, [], Page {}) {
+  for run in attempts(rows, phrase, starts, [], Page {}) {
     entries = run.map(row => row.text)
     if not would_do(entries) { continue }
     has_needless_entry = any i, entry in entries {
@@ -290,7 +299,7 @@ test "for captured strokes, the suggestions are the easiest that no neighbors ca
     captured = List.filled_by(1 + rng.below(3), _ => rows[rng.below(rows.size)])
     before = translate(stack, captured.flat_map(row => row.outline))
     if before.text.size > max_phrase_size { continue }
-    expect suggest(stack, Goal { phrase: before.text, edges: edges_of(before.steps) }, 500)
+    expect suggest(stack, Goal.in_place_of(before.steps), 500)
       == stand_ins(rows, captured.map(row => row.text)).first_items(500)
   }
 }

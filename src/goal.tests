@@ -1,7 +1,7 @@
 import ./commands { steps_of }
 
 fn Goal.accepts(self, entries: Str) -> Bool {
-  var progress = Progress {}
+  var progress = Progress { place: @start() }
   for entry in entries.split('/') {
     next = @progress_after(progress, steps_of(entry)) else return false
     if next.rank() <= progress.rank() { panic("an entry made no progress") }
@@ -46,4 +46,20 @@ test "a bare command never follows another, and empty text is never joined" {
   expect may_write("aB", `a/{^} {-|}/b`) and not may_write("aB", `a/{^}/{-|}/b`)
   expect may_write("a  b", `a//b`) and may_write("a b", `a//{^b}`) and may_write("", "")
   expect not may_write("a b", `{a^}//b`)
+}
+
+fn may_stand_for(captured: Str, entries: Str) -> Bool {
+  Goal.in_place_of(captured.split('/').list().flat_map(entry => steps_of(entry))).accepts(entries)
+}
+
+test "a stand-in joins digits, and takes or passes on a waiting command, as the captured steps do" {
+  expect may_stand_for(`{&12}`, `{&1}/{&2}`) and may_stand_for(`{&123}`, `{&1}/{^2^}/{&3}`)
+  expect not may_stand_for(`{&12}`, `{&1}/{^2}`) and not may_stand_for(`{&12}`, `{1^}/{&2}`)
+  expect may_stand_for(`{~|(^}/1`, `{(^}/1`) and not may_stand_for(`{~|(^}/a`, `{(^}/a`)
+  expect not may_stand_for("A", `{-|}/a`) and not may_stand_for(`{^~|.}`, `{^.}`)
+}
+
+test "a stand-in has a bare command if only some neighbors show the need for it" {
+  expect may_stand_for(`{>}a`, `{>}/a`) and not may_stand_for(`{>}a`, "a")
+  expect may_stand_for(`{-|}a`, `{-|}/A`) and not may_stand_for(`{-|}1`, `{-|}/1`)
 }

@@ -3,8 +3,8 @@ import json { Json }
 import ./check { Capture, Proposal }
 import ./commands { Step }
 import ./dictionary { Layer }
-import ./format { are_alike }
-import ./goal { Goal, edges_of }
+import ./format { alike_between, are_alike, at_start, printed }
+import ./goal { Goal, stand_ins_are_alike }
 import ./stack { Entry, Stack }
 import ./stroke { Outline, outline_reads_back, parse_outline, spell, spells_outline }
 import ./suggest { suggest, writes }
@@ -67,8 +67,8 @@ data CheckReply is Json {
 data PieceReply is Json { outline: Text, text: Text, dictionary: Text? }
 data EntryReply is Json { text: Text, dictionary: Layer }
 
-// `instead` is the easiest way that would be left to write the captured words, with the same
-// effect on the words around them.
+// `instead` is the easiest way that would be left to write the captured words, which reads as they
+// did whatever is around it.
 data CaptureReply is Json { outline: Text, before: Text, after: Text, instead: Text? }
 
 pub type ErrorCode = bad_request | bad_stroke | too_large | too_costly | internal
@@ -204,13 +204,8 @@ fn answer_translate(stack: Stack, query: OutlineQuery) -> TranslateReply {
 fn answer_write(stack: Stack, query: PhraseQuery) -> WriteReply {
   claim every written in result.outlines { reads_back(stack, written, Goal { phrase: query.text }) }
 
-  WriteReply { id: query.id, outlines: offers(stack, Goal { phrase: query.text }, query.limit) }
-}
-
-fn offers(stack: Stack, goal: Goal, limit: Size) -> List<Text> {
-  claim every written in result { reads_back(stack, written, goal) }
-
-  suggest(stack, goal, limit).map(outline => spell(outline))
+  outlines = suggest(stack, Goal { phrase: query.text }, query.limit)
+  WriteReply { id: query.id, outlines: outlines.map(outline => spell(outline)) }
 }
 
 fn ProposalQuery.proposal(self) -> Proposal {
@@ -242,12 +237,35 @@ fn answer_check(stack: Stack, query: ProposalQuery) -> CheckReply {
 }
 
 // Whether an outline, as it's written in a reply, reads as these steps do, whatever is around it.
-spec fn reads_like(stack: Stack, written: [u8], steps: [Step]) -> Bool {
+pub spec fn reads_like(stack: Stack, written: [u8], steps: [Step]) -> Bool {
   any outline: Outline {
     spells_outline(written, outline)
       and is_readable(stack, outline)
       and are_alike(meaning(stack, outline), steps)
   }
+}
+
+// An `instead` gives the text that the captured strokes gave, between any steps or none.
+pub proof fn insteads_read_as_before(
+  stack: Stack,
+  written: Str,
+  captured: [Step],
+  left: [Step],
+  right: [Step],
+) {
+  require reads_like(stack, written, captured)
+
+  spec back = translate(stack, parse_outline(written))
+  claim back.is_complete and back.text.bytes == printed(at_start, captured)
+  claim printed(at_start, left + back.steps + right) == printed(at_start, left + captured + right)
+
+  prove every outline: Outline {
+    if spells_outline(written, outline) { parse_outline(written) == outline }
+  } by {
+    outline_reads_back(written, outline)
+  }
+
+  alike_between(left, back.steps, captured, right)
 }
 
 // With the proposed entry in place, `instead` has to read as the captured strokes did.
@@ -256,8 +274,7 @@ spec fn CaptureReply.reports(self, capture: Capture, changed: Stack) -> Bool {
     and @before == capture.before.text
     and @after == capture.after.text
     and if @instead is some(written) {
-      reads_back(changed, written, Goal { phrase: @before, edges: edges_of(capture.before.steps) })
-        and reads_like(changed, written, capture.before.steps)
+      reads_like(changed, written, capture.before.steps)
     } else {
       true
     }
@@ -268,13 +285,21 @@ fn entry_reply(entry: Entry) -> EntryReply {
 }
 
 fn capture_reply(changed: Stack, capture: Capture) -> CaptureReply {
-  goal = Goal { phrase: capture.before.text, edges: edges_of(capture.before.steps) }
   CaptureReply {
     outline: spell(capture.outline),
     before: capture.before.text,
     after: capture.after.text,
-    instead: offers(changed, goal, 1).first(),
+    instead: easiest_stand_in(changed, capture.before.steps),
   }
+}
+
+fn easiest_stand_in(stack: Stack, captured: [Step]) -> Text? {
+  claim if result is some(written) { reads_like(stack, written, captured) }
+
+  goal = Goal.in_place_of(captured)
+  easiest = try suggest(stack, goal, 1).first()
+  proof stand_ins_are_alike(goal, captured, meaning(stack, easiest))
+  spell(easiest)
 }
 
 fn pieces_of(translation: Translation) -> List<PieceReply> {

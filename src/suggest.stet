@@ -18,7 +18,7 @@ import ./ways {
 pub spec fn writes(stack: Stack, outline: [Stroke], goal: Goal) -> Bool {
   not outline.is_empty()
     and is_readable(stack, outline)
-    and goal.is_met_from(Place {}, meaning(stack, outline))
+    and goal.is_met_from(goal.start(), meaning(stack, outline))
 }
 
 // Returns the easiest `limit` ways to write the goal's phrase, easiest first.
@@ -71,10 +71,11 @@ fn ways_from_stop(
 
 // Returns every stop. The first is the start of the phrase.
 fn explore(stack: Stack, goal: Goal) -> List<Stop> {
-  claim not result.is_empty() and result[0].progress == Progress {}
+  claim not result.is_empty() and result[0].progress == Progress { place: goal.start() }
   claim are_linked(stack, goal, result)
 
-  var stops: List<Stop> = [Stop { progress: Progress {} }], numbers = Map<Progress, Size>()
+  var stops: List<Stop> = [Stop { progress: Progress { place: goal.start() } }]
+  var numbers = Map<Progress, Size>()
   var candidates_by_place = Map<Size, List<Candidate>>(), done: Size = 0
   folded = goal.phrase.lower_ascii()
   while done < stops.size {
@@ -97,7 +98,7 @@ fn explore(stack: Stack, goal: Goal) -> List<Stop> {
       if to == stops.size { stops.push(Stop { progress: next }) }
       for first in candidate.outlines {
         invariant done < stops.size
-          and stops[0].progress == Progress {}
+          and stops[0].progress == Progress { place: goal.start() }
           and stops[done].progress == progress
         invariant to < stops.size and stops[to].progress.place == place
         invariant are_linked(stack, goal, stops) and are_numbered(stops, numbers)

@@ -20,6 +20,21 @@ proof fn gap_only_leads(flow: Flow, steps: [Step]) {
   if steps.first() is some(step) { gap_only_leads(step_flow(flow, step), steps[1..]) }
 }
 
+// A track that was dropped is finished by whatever finishes the phrase.
+proof fn finished_after_keeping_up(
+  goal: Goal,
+  from: Track,
+  entry: [Step],
+  to: Place,
+  rest: [Step],
+) {
+  require goal.keeps_up(from, entry, to), goal.is_met_from(to, rest)
+
+  claim goal.finishes(from, entry + rest)
+
+  formats_in_turn(from.flow, entry, rest)
+}
+
 pub proof fn met_after_leading(goal: Goal, from: Place, entry: [Step], to: Place, rest: [Step]) {
   require goal.leads(from, entry, to), goal.is_met_from(to, rest)
 
@@ -28,4 +43,7 @@ pub proof fn met_after_leading(goal: Goal, from: Place, entry: [Step], to: Place
   formats_in_turn(from.flow, entry, rest)
   formats_in_turn(Flow { ..from.flow, gap: :tight }, entry, rest)
   gap_only_leads(from.flow, entry)
+  prove every track in from.tracks { goal.finishes(track, entry + rest) } by {
+    finished_after_keeping_up(goal, track, entry, to, rest)
+  }
 }

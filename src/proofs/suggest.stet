@@ -48,7 +48,7 @@ spec fn are_linked(stack: Stack, goal: Goal, stops: [Stop]) -> Bool {
 
 spec fn is_way_from(stack: Stack, goal: Goal, stop: Stop, way: Way) -> Bool {
   way.is_shielded(stack, stop.preceding)
-    and (stop.progress != Progress {} or not way.strokes().is_empty())
+    and (stop.progress.has_begun() or not way.strokes().is_empty())
     and every outline: Outline {
       if outline == way.strokes() {
         is_readable(stack, outline)
