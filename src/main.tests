@@ -5,6 +5,7 @@ import server/scenarios {
   checkpoint, reload_config, remove_file, run_command, send_sigterm, udp_connect_to, wait,
   write_bytes, write_file,
 }
+import ./dictionary { Layer }
 
 with scenarios
 
@@ -252,5 +253,50 @@ test "clients that ask during a reload see all of it or none" {
     expect texts.all(text => text == before_edits or text == after_edits)
     wait(3s)
     expect text_from_each_file() == after_edits
+  })
+}
+
+// Each dictionary has the strokes of those above it too, so a translation also shows their order.
+fn dictionary_saying(layer: Layer, text: Str) -> Text {
+  var entries = json.object().text("TKO", text)
+  if layer != :case { entries = entries.text("EUT", text) }
+  if layer == :base { entries = entries.text("-T", text) }
+  entries.finish()
+}
+
+data Save { layer: Layer, is_good: Bool, sends_sighup: Bool }
+type Saves = List<Save> where it.size <= 6
+
+// The simulated disk has no pipes, but a file under /dev is a device, which also can't be reloaded.
+// Whatever is written there later stands for what a second read would get.
+test "however the dictionaries were given, good edits take effect and bad ones don't" (
+  is_piped: [Bool; 3],
+  saves: Saves,
+) {
+  paths = Layer.all.map(layer => (if is_piped[Int(layer)] { "/dev/" } else { "" }) + layer.name)
+  first_contents = Layer.all.map(layer => dictionary_saying(layer, layer.name))
+  files = List.filled_by(3, at => (paths[at][..], first_contents[at].bytes))
+  settings = ["--port", "8090", "--case", paths[0], "--personal", paths[1], "--base", paths[2]]
+  scenarios.run(main, settings: settings, files: files, () => {
+    var active = Layer.all.map(layer => Text(layer.name))
+    var saved: List<Text?> = active.map(text => text)
+    wait(5s)
+    for count, save in saves {
+      (at, text) = (Int(save.layer), "{save.layer.name}{count}")
+      contents = if save.is_good { dictionary_saying(save.layer, text) } else { `{"TKO":` }
+      if save.sends_sighup {
+        reload_config([(paths[at], contents)])
+      } else {
+        write_file(paths[at], contents)
+        wait(3s)
+      }
+
+      if not is_piped[at] {
+        saved[at] = if save.is_good { text } else { none }
+      }
+
+      if not saved.has(none) { active = saved.filter_map(good => good) }
+      expect text_from_each_file() == active.reversed().join(" ")
+    }
   })
 }
