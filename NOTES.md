@@ -19,6 +19,8 @@ None.
 9. Strokes with no number stroke among them are read by my entries alone, or else left as steno.
 10. An `instead` reads just as the captured strokes did, whatever I write on either side, unless a
     longer entry matches across them.
+11. However a dictionary was given, a good edit to another one takes effect, and a bad one changes
+    nothing.
 
 ## Other rules
 - Length beats priority: a two-stroke base entry beats a one-stroke case entry.
@@ -48,6 +50,8 @@ None.
 - Each dictionary is one file. A flag that's given twice ends the server with exit code 2.
 - A bad or missing file at startup ends the server with exit code 2. Later it's logged, and all
   three dictionaries stay as they were until it's mended. SIGHUP reloads at once.
+- A path that's a pipe or a device at startup is never read again, even if a file takes its place.
+  A file that later becomes one is a bad file.
 - A capture is the shortest sequence that shows the clash, and never has an untranslated stroke
   before the change. The proposed outline is a capture if its text would change, alone or between
   any entries that there could be.

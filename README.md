@@ -8,7 +8,9 @@ phrase, and which word sequences a new entry would swallow.
 
 It listens on 127.0.0.1 only. `--personal` and `--case` are optional. Case overrides personal, and
 personal overrides base. A dictionary is a JSON object from outlines to texts, as in Plover. A saved
-edit takes effect in a few seconds. The server never writes to the files.
+edit takes effect in a few seconds. The server never writes to the files. A dictionary that comes
+from a pipe, such as `<(zcat base.json.gz)`, keeps what it gave at startup, and the others reload as
+usual.
 
 ## Requests
 A request is one JSON object in one datagram, and so is its reply. An optional integer `id` comes
@@ -172,8 +174,8 @@ that text are recognized as the table above says (src/commands.stet).
 - **Files.** A file that's accepted gives a dictionary with all of its entries and no others
   (src/dictionary.stet). If any file is refused or can't be read, the whole load fails
   (src/files.stet). It's only tested that an edit is noticed, that a good file is accepted and
-  becomes active, that the old dictionaries stay after a failure, and that the message names the
-  entry.
+  becomes active, that the old dictionaries stay after a failure, that a piped one stays and holds
+  nothing up, and that the message names the entry.
 
 Also only tested: the flags, the socket, ids, defaults, error replies, limits, and that lookups don't
 wait for searches. The limits on time and memory are enforced at run time, where a panic in a search
@@ -183,4 +185,4 @@ src/model.tests compares translations, suggestions, warnings and replies with a 
 random dictionaries, src/format_model.tests does so with commands, and src/number_model.tests with
 number strokes. src/stroke.tests reads all 8,388,607 strokes, and shuffled keys and digits.
 test/run.stet runs the built server with 250,000 entries. It writes 200 words through prefixes,
-suffixes and letters, and a number of 21,000 digits.
+suffixes and letters, and a number of 21,000 digits. test/pipes.sh runs it with real pipes.

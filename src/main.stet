@@ -9,6 +9,7 @@ import serving
 import tasks
 import ./files { Active, Loaded, Source }
 import ./server
+import ./stack { Stack }
 
 // Only this machine may ask. A case dictionary is confidential, and on an open network a forged
 // sender could aim the large replies at someone else.
@@ -30,19 +31,27 @@ fn Options.sources(self) -> List<Source> {
 
 fn main() -> u8 {
   options = cli.read<Options>("steno", reject_repeats: true) catch e { return cli.report(e) }
-  sources = options.sources()
-  stack = files.load(sources) catch e { return io.report(2, "steno: {e}") }
+  var pipes = List<Source>(), sources = List<Source>()
+  for source in options.sources() {
+    if source.is_piped() { pipes.push(source) } else { sources.push(source) }
+  }
+
+  piped = files.load(pipes) catch e { return io.report(2, "steno: {e}") }
+  stack = files.load(sources, piped) catch e { return io.report(2, "steno: {e}") }
   _serving = serving.begin()
   socket = net.listen_udp(host, options.port) catch e { return io.report(1, "steno: {e}") }
   port = LocalPort.of_socket(socket) else panic("an open UDP socket has a port")
   Console.line("listening on 127.0.0.1:{port}")
   with Active = Loaded { stack } {
     was_told_to_stop =
-      tasks.cancel_when(() => server.serve(socket), () => reload_until_stopped(sources))
+      tasks.cancel_when(() => server.serve(socket), () => reload_until_stopped(sources, piped))
     if was_told_to_stop { 0 } else { io.report(1, "steno: the socket failed") }
   }
 }
 
-fn reload_until_stopped(sources: [Source]) {
-  tasks.cancel_when(() => files.follow_changes(sources), () => { _ = Signal.wait_for_term() })
+fn reload_until_stopped(sources: [Source], piped: Stack) {
+  tasks.cancel_when(
+    () => files.follow_changes(sources, piped),
+    () => { _ = Signal.wait_for_term() },
+  )
 }
