@@ -190,3 +190,19 @@ test "`instead` passes a waiting capital on if the captured strokes did" {
   expect instead_of(stack_of(quotes + `,"KW-RBGS":"{~|\"^}"}`), "KW-GS", "question") == "KW-RBGS"
   expect instead_of(stack_of(quotes + "}"), "KW-GS", "question") is none
 }
+
+test "a hidden proposal shows the entry that it would overwrite, and no other" {
+  (personal, layer, replaces) = each(
+    (`{"TKO":"due"}`, "personal", `"replaces":{"text":"due","dictionary":"personal"},`),
+    (`{"TKO":"due"}`, "base", `"replaces":{"text":"do","dictionary":"base"},`),
+    (`{}`, "personal", ""),
+  )
+  stack = stack_of(`{"TKO":"do"}`, personal, `{"TKO":"Ms. Doe"}`)
+  expect reply_to(
+    stack,
+    `{"op":"check","outline":"TKO","text":"dough","dictionary":"` + layer + `"}`,
+  )
+    == `{"ok":true,"outline":"TKO","capture_count":0,"captures":[],`
+      + replaces
+      + `"hidden_by":{"text":"Ms. Doe","dictionary":"case"}}`
+}
