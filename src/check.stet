@@ -22,6 +22,18 @@ pub spec fn Proposal.is_hidden(self, stack: Stack) -> Bool {
   }
 }
 
+// Whether `replaced` is the entry that saving this one would overwrite. If there's none, it has to
+// be the lower entry that this one would take over from, if any.
+pub spec fn Proposal.displaces(self, stack: Stack, replaced: Entry?) -> Bool {
+  if any own in stack.dictionaries { own.layer == @layer and own.texts.has(@outline) } {
+    replaced is some(entry) and entry.layer == @layer and any own in stack.dictionaries {
+      own.layer == @layer and own.texts.get(@outline) == entry.text
+    }
+  } else {
+    replaced == if @is_hidden(stack) { none } else { stack.lookup(@outline) }
+  }
+}
+
 // Whether `changed` has this entry, unless it's hidden, and is otherwise the same as `stack`.
 pub spec fn Proposal.turns(self, stack: Stack, changed: Stack) -> Bool {
   every outline: Outline {

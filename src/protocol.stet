@@ -222,6 +222,13 @@ fn answer_check(stack: Stack, query: ProposalQuery) -> CheckReply {
       }
   }
 
+  claim if query.proposal() returns proposed {
+    succeeds
+      and proposed.displaces(stack, entry_in(result.replaces))
+      and entry_in(result.hidden_by)
+        == if proposed.is_hidden(stack) { stack.lookup(proposed.outline) } else { none }
+  }
+
   proposal = query.proposal()
   captures = proposal.captures(stack)
   changed = proposal.added_to(stack)
@@ -278,6 +285,11 @@ spec fn CaptureReply.reports(self, capture: Capture, changed: Stack) -> Bool {
     } else {
       true
     }
+}
+
+spec fn entry_in(reply: EntryReply?) -> Entry? {
+  shown = try reply
+  Entry { layer: shown.dictionary, text: shown.text }
 }
 
 fn entry_reply(entry: Entry) -> EntryReply {
