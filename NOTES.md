@@ -21,6 +21,7 @@ None.
     longer entry matches across them.
 11. However a dictionary was given, a good edit to another one takes effect, and a bad one changes
     nothing.
+12. A check always shows me the entry that saving my proposal would overwrite.
 
 ## Other rules
 - Length beats priority: a two-stroke base entry beats a one-stroke case entry.

@@ -50,8 +50,9 @@ It finds every way through the formatting commands, with two restrictions:
 
 **check** tries an entry in a `dictionary`, which is `personal` unless you say `case` or `base`.
 Each capture has the strokes, what they mean `before` and `after`, and what she could write
-`instead`, if anything. If the outline is taken, `replaces` or `hidden_by` gives that entry, as
-it's written.
+`instead`, if anything. If the outline is taken, `replaces` gives that entry, as it's written, or
+`hidden_by` does if it's in a higher dictionary. A hidden proposal has no captures, and has
+`replaces` only if its own dictionary has the outline too.
 
 The proposed outline is itself a capture if the text would change, alone or between any entries that
 there could be. So `before` and `after` may be equal, and such captures come last.
@@ -148,9 +149,9 @@ that text are recognized as the table above says (src/commands.stet).
   neighbor, which can happen: `HROG` is offered for "log" even if `KAT/HROG` is "catalog". Which
   characters are punctuation is only tested.
 - **Priority.** An outline means what the highest dictionary that has it says, so no translation or
-  suggestion rests on a hidden entry (src/stack.stet). A proposal is hidden exactly when a higher
-  dictionary has its outline (src/check.stet). Putting `hidden_by` and `replaces` in the reply is
-  only tested.
+  suggestion rests on a hidden entry (src/stack.stet). A reply has `hidden_by` exactly when a higher
+  dictionary has the proposed outline. If the proposal's own dictionary has it, `replaces` is that
+  entry, hidden or not (src/check.stet, src/protocol.stet).
 - **Hands.** A stroke is accepted exactly when it follows the rules in src/notation.stet, where no
   character can mean two keys. It then has just the keys that were written, each on the hand that
   those rules give, and the number bar if it has a digit. The server's spelling of any outline reads

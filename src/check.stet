@@ -10,8 +10,8 @@ import ./translate { Piece, Translation, is_boundary, is_readable, last_match, m
 
 pub data Proposal { layer: Layer, outline: Outline, text: Text } where not outline.is_empty()
 
-// How a proposal stands to the entry that its outline has today.
-pub type Standing = new | replaces(Entry) | hidden_by(Entry)
+// How a proposal stands to the entries that its outline has today.
+pub data Standing { replaces: Entry? = none, hidden_by: Entry? = none }
 
 // A sequence of words that the proposal would swallow, in whole or in part.
 pub data Capture { outline: Outline, before: Translation, after: Translation }
@@ -57,14 +57,13 @@ pub fn Proposal.added_to(self, stack: Stack) -> Stack {
 }
 
 pub fn Proposal.standing(self, stack: Stack) -> Standing {
-  claim (result is :hidden_by(_)) == @is_hidden(stack)
-  claim match result {
-    :new => not stack.has(@outline)
-    :replaces(entry) | :hidden_by(entry) => stack.is_visible(@outline, entry)
-  }
+  claim @displaces(stack, result.replaces)
+  claim (result.hidden_by is not none) == @is_hidden(stack)
+  claim if result.hidden_by is not none { result.hidden_by == stack.lookup(@outline) }
 
-  entry = stack.lookup(@outline) else return :new
-  if entry.layer.is_above(@layer) { :hidden_by(entry) } else { :replaces(entry) }
+  visible = stack.lookup(@outline) else return Standing {}
+  if not visible.layer.is_above(@layer) { return Standing { replaces: visible } }
+  Standing { replaces: stack.lookup_in(@layer, @outline), hidden_by: visible }
 }
 
 // Whether she can write these strokes today, and the proposal would either end inside their last

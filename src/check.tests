@@ -12,7 +12,7 @@ fn Proposal.warnings(self, stack: Stack) -> List<Text> {
 test "an entry swallows whole words, and the beginnings of longer ones" {
   stack = stack_of(`{"KAT":"cat","HROG":"log","HROG/EUBG":"logic"}`)
   proposal = propose("KAT/HROG", "catalog")
-  expect proposal.standing(stack) == :new
+  expect proposal.standing(stack) == Standing {}
   expect proposal.warnings(stack) == ["cat log > catalog", "cat logic > catalog EUBG"]
 }
 
@@ -27,11 +27,11 @@ test "an entry replaces one in its own or a lower dictionary, and is hidden by a
   stack = stack_of(`{}`, personal: `{"TKO":"do"}`)
   existing = Entry { layer: :personal, text: "do" }
   winner = propose("TKO", "Doe", each(Layer.case, Layer.personal))
-  expect winner.standing(stack) == :replaces(existing)
+  expect winner.standing(stack) == Standing { replaces: existing }
   expect winner.warnings(stack) == ["do > Doe"]
 
   loser = propose("TKO", "Doe", :base)
-  expect loser.standing(stack) == :hidden_by(existing)
+  expect loser.standing(stack) == Standing { hidden_by: existing }
   expect loser.warnings(stack).is_empty()
 }
 
@@ -91,7 +91,7 @@ test "a capture whose own text stays the same comes last" {
 test "an entry for a number stroke replaces nothing, but captures its digits" {
   stack = stack_of(with_exhibits)
   layer = each(Layer.all)
-  expect propose("12", "twelve", layer).standing(stack) == :new
+  expect propose("12", "twelve", layer).standing(stack) == Standing {}
   expect propose("12", "twelve", layer).warnings(stack) == ["12 > twelve"]
   expect propose("12", `{&12}`, layer).warnings(stack).is_empty()
 

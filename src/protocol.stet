@@ -238,8 +238,8 @@ fn answer_check(stack: Stack, query: ProposalQuery) -> CheckReply {
     outline: spell(proposal.outline),
     capture_count: captures.size,
     captures: captures.first_items(query.limit).map(capture => capture_reply(changed, capture)),
-    replaces: if standing is :replaces(entry) { entry_reply(entry) } else { none },
-    hidden_by: if standing is :hidden_by(entry) { entry_reply(entry) } else { none },
+    replaces: standing.replaces.map(entry => entry_reply(entry)),
+    hidden_by: standing.hidden_by.map(entry => entry_reply(entry)),
   }
 }
 

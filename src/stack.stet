@@ -36,6 +36,12 @@ pub fn Stack.lookup(self, outline: [Stroke]) -> Entry? {
   Entry { layer: highest.layer, text: highest.texts[outline] }
 }
 
+// Returns that layer's entry for the outline, even if it's hidden.
+pub fn Stack.lookup_in(self, layer: Layer, outline: [Stroke]) -> Entry? {
+  holder = try @dictionaries.first_where(each => each.layer == layer and each.texts.has(outline))
+  Entry { layer, text: holder.texts[outline] }
+}
+
 // Whether a dictionary has this entry, and no higher one has the outline.
 pub spec fn Stack.is_visible(self, outline: [Stroke], entry: Entry) -> Bool {
   (any holder in @dictionaries {
