@@ -108,3 +108,18 @@ test "a number stroke whose entry has its digits is offered once, and spaced as 
   expect offered(stack, "12") == ["#ST"]
   expect offered(stack, "1 2") == ["#S/#T"]
 }
+
+fn offered_with_curly_quotes(phrase: Str) -> List<Text> {
+  stack = stack_of(
+    `{"KW-GS":"{~|“^}","KR-GS":"{^~|”}","KW*":"{^“^}","TPHO":"no","TP-PL":"{.}",`
+      + `"AES":"{^’s}","TK-RB":"{^—}","EURBS":"{^és}"}`
+  )
+  offered(stack, phrase)
+}
+
+test offered_with_curly_quotes {
+  "“no.”" => ["KW-GS/TPHO/TP-PL/KR-GS"]
+  "’s"    => ["AES"]
+  "—"     => ["TK-RB"]
+  "és"    => []
+}
