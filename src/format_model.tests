@@ -40,6 +40,8 @@ const texts: List<Text> = [
   `{^~|.}`,
   `{^~|a^}`,
   `{-|}a{^}b`,
+  `{^~|”}`,
+  `{^~|“}`,
 ]
 
 // Cuts one of those texts into its commands and its runs of plain text.
@@ -184,11 +186,14 @@ fn between_words(entries: [Text]) -> Around {
   }
 }
 
+// The punctuation in the models' texts. An opening quote doesn't count.
+const marks: List<Text> = [".", ",", "”"]
+
 // Each result of `between_words` that write may give for a phrase.
 fn allowed_around(phrase: Str) -> List<Around> {
   var starts: List<Text> = ["x "], ends: List<(Text, Text)> = [(" y", " Y")]
-  if phrase.starts_with(".") or phrase.starts_with(",") { starts.push("x") }
-  if phrase.ends_with(".") or phrase.ends_with(",") { ends.append([(" Y", " Y"), (" y", " y")]) }
+  if marks.any(mark => phrase.starts_with(mark)) { starts.push("x") }
+  if marks.any(mark => phrase.ends_with(mark)) { ends.append([(" Y", " Y"), (" y", " y")]) }
   starts.flat_map(start => ends.map(end => Around {
     lower: start + phrase + end.0,
     upper: start + phrase + end.1,

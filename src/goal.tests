@@ -1,9 +1,13 @@
 import ./commands { steps_of }
 
 fn Goal.accepts(self, entries: Str) -> Bool {
+  @accepts_steps(entries.split('/').map(entry => steps_of(entry)))
+}
+
+fn Goal.accepts_steps(self, entries: [List<Step>]) -> Bool {
   var progress = Progress { place: @start() }
-  for entry in entries.split('/') {
-    next = @progress_after(progress, steps_of(entry)) else return false
+  for entry in entries {
+    next = @progress_after(progress, entry) else return false
     if next.rank() <= progress.rank() { panic("an entry made no progress") }
     progress = next
   }
@@ -22,9 +26,16 @@ test "the words on either side are only touched by punctuation" {
   expect not may_write("«", `{^«}`)
 }
 
-test "punctuation is every printable ASCII character but letters, digits and the space" {
-  byte = u8(each(0..256))
-  expect is_punctuation(byte) == (' ' < byte < 127 and not byte.is_letter() and not byte.is_digit())
+test "punctuation is the ASCII marks and five others, at either end of a phrase" {
+  for code in 0..0x11_0000 {
+    character = Char.of(u32(code)) else continue
+    text = "{character}"
+    is_mark = "!\"#$%&'()*+,-./:;<=>?@[\\]^_`\{|}~”’–—…".contains(text)
+    joining: List<Step> = [:join, :part(:plain, "{text}a")]
+    capitalizing: List<Step> = [:part(:plain, "a{text}"), :recase(:upper)]
+    expect Goal { phrase: "{text}a" }.accepts_steps([joining]) == is_mark
+    expect Goal { phrase: "a{text}" }.accepts_steps([capitalizing]) == is_mark
+  }
 }
 
 test "a bare command is only used where it's needed" {
