@@ -13,7 +13,7 @@ None.
    neighboring word, I'm warned.
 6. A broken dictionary file never replaces a working one, and is never half loaded.
 7. An outline that I'm offered never disturbs the plain words around it. It may only join the first
-   if the phrase begins with ASCII punctuation, and change the second's case if it ends with some.
+   if the phrase begins with punctuation, and change the second's case if it ends with some.
 8. A number stroke that reads as digits gives exactly the digits that I pressed, each once, in steno
    order.
 9. Strokes with no number stroke among them are read by my entries alone, or else left as steno.

@@ -43,7 +43,8 @@ keys. The list is empty if there are none. Here the case dictionary hides `TKO`.
 It finds every way through the formatting commands, with two restrictions:
 
 - Between two plain words, an outline never joins the second. It may join the first only if the
-  phrase begins with ASCII punctuation, and change the second's case only if it ends with some.
+  phrase begins with punctuation, and change the second's case only if it ends with some.
+  Punctuation is the ASCII marks and `”` `’` `–` `—` `…`, so an opening `“` or `‘` never joins.
 - An entry made only of `{^}`, `{^^}`, `{-|}` or `{>}` is used only where the remaining entries
   wouldn't do without it, and never straight after another. An entry with empty text is never joined
   to the part before.

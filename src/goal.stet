@@ -33,17 +33,26 @@ pub fn Goal.in_place_of(captured: [Step]) -> Goal {
   Goal { phrase: readings[at_start].text, readings }
 }
 
-pub fn is_punctuation(byte: u8?) -> Bool {
-  byte is some('!'..='/' | ':'..='@' | '['..='`' | '{'..='~')
+fn is_ascii_mark(byte: u8?) -> Bool { byte is some('!'..='/' | ':'..='@' | '['..='`' | '{'..='~') }
+
+// The opening quotes are left out, so that they never join the word before.
+const other_marks: List<Text> = ["”", "’", "–", "—", "…"]
+
+pub fn starts_with_punctuation(phrase: Str) -> Bool {
+  is_ascii_mark(phrase.bytes.first()) or other_marks.any(mark => phrase.starts_with(mark))
+}
+
+pub fn ends_with_punctuation(phrase: Str) -> Bool {
+  is_ascii_mark(phrase.bytes.last()) or other_marks.any(mark => phrase.ends_with(mark))
 }
 
 fn Goal.allows_start(self, has_space_before: Bool) -> Bool {
-  has_space_before or not @readings.is_empty() or is_punctuation(@phrase.bytes.first())
+  has_space_before or not @readings.is_empty() or starts_with_punctuation(@phrase)
 }
 
 fn Goal.allows_end(self, flow: Flow) -> Bool {
   if @readings.get(after_word) is some(reading) { return flow == reading.flow }
-  flow.gap != :tight and (flow.casing == :unchanged or is_punctuation(@phrase.bytes.last()))
+  flow.gap != :tight and (flow.casing == :unchanged or ends_with_punctuation(@phrase))
 }
 
 // Where some entries have got to in one of the readings, when they're written after `start`.
@@ -95,8 +104,8 @@ pub proof fn neighbors_are_left_alone(phrase: Text, steps: [Step], second: Text)
   spec casing = flow_after(after_word, steps).casing
   spec joined = phrase.bytes + [' '] + cased(casing, second)
   claim between_words(steps, second) == [' '] + joined
-    or (between_words(steps, second) == joined and is_punctuation(phrase.bytes.first()))
-  claim cased(casing, second) == second.bytes or is_punctuation(phrase.bytes.last())
+    or (between_words(steps, second) == joined and starts_with_punctuation(phrase))
+  claim cased(casing, second) == second.bytes or ends_with_punctuation(phrase)
 
   formats_in_turn(after_word, steps, [:part(:plain, second)])
   gap_only_leads(after_word, steps)
