@@ -206,3 +206,14 @@ test "a hidden proposal shows the entry that it would overwrite, and no other" {
       + replaces
       + `"hidden_by":{"text":"Ms. Doe","dictionary":"case"}}`
 }
+
+fn write_cats(count: Size, gap: Str) -> Text {
+  phrase = List.filled(count, Text("cat")).join(gap)
+  request = json.object().text("op", "write").text("text", phrase).finish()
+  reply_to(stack_of(`{"KAT":"cat","S-P":"{^ ^}"}`), request)
+}
+
+test "a phrase may have 200 words, even with two spaces between them" {
+  expect write_cats(200, "  ") == `{"ok":true,"outlines":["` + "KAT/S-P/S-P/".repeat(199) + `KAT"]}`
+  expect write_cats(201, each(" ", "  ")).starts_with(`{"ok":false,"error":"bad_request"`)
+}
