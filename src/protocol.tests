@@ -1,3 +1,4 @@
+import random
 import ./commands { steps_of }
 import ./format { at_start, format, format_alike }
 import ./helpers { stack_of, with_commands, with_exhibits }
@@ -216,4 +217,23 @@ fn write_cats(count: Size, gap: Str) -> Text {
 test "a phrase may have 200 words, even with two spaces between them" {
   expect write_cats(200, "  ") == `{"ok":true,"outlines":["` + "KAT/S-P/S-P/".repeat(199) + `KAT"]}`
   expect write_cats(201, each(" ", "  ")).starts_with(`{"ok":false,"error":"bad_request"`)
+}
+
+test "a phrase is refused just if it has over 200 words, however they're spaced" (seed: u32) {
+  var rng = random.new(seed)
+  words: List<Text> = ["a", ".", "é", "\t", "a\nb", "a\u{a0}b"]
+  count = each(0, 1, 101, 199, 200, 201, 202)
+  var phrase = " ".repeat(rng.below(3))
+  for at in 0..count {
+    if at > 0 { phrase.add(" ".repeat(1 + rng.below(3))) }
+    phrase.add(words[rng.below(words.size)])
+  }
+
+  phrase.add(" ".repeat(rng.below(300)))
+  reply = reply_to(Stack(), json.object().text("op", "write").text("text", phrase).finish())
+  if count > 200 {
+    expect reply.contains("has too many words")
+  } else {
+    expect reply == `{"ok":true,"outlines":[]}`
+  }
 }
