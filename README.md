@@ -124,7 +124,7 @@ either hand is refused: `TS` may be `ST` or `T-S`.
 
 | `error` | When |
 |-|-|
-| `bad_request` | The JSON or a field is wrong, or a phrase has over 200 words |
+| `bad_request` | The JSON or a field is wrong, or a phrase has over 200 words. A word is a run of characters other than spaces |
 | `bad_stroke` | An outline can't be read |
 | `too_large` | The reply would be over 65,507 bytes |
 | `too_costly` | The search needs over 2 seconds or 256 MiB |

@@ -18,7 +18,10 @@ const max_message_size = 500
 
 const max_phrase_words = 200
 
-type Phrase = Text where it.count(" ") < max_phrase_words, "has too many words"
+// Only spaces divide words. `words` would count tabs and line breaks too.
+fn word_count(phrase: Str) -> Int { phrase.split(' ').filter(word => not word.is_empty()).size }
+
+type Phrase = Text where word_count(it) <= max_phrase_words, "has too many words"
 
 // How many results a reply may list.
 type Limit = Int where 1 <= it <= 500

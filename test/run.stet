@@ -144,6 +144,15 @@ fn expect_long_phrase_through_commands(socket: net.Socket) {
   }
 }
 
+// Spaces aren't words, so only the limits on a search and a reply stop a long run of them.
+fn expect_long_runs_of_spaces(socket: net.Socket) {
+  phrase = "w0" + " ".repeat(500) + "w0"
+  send(socket, write(phrase, limit: 1))
+  outline = json.parse(receive(socket)).at("outlines").decode<List<Text>>()[0]
+  expect_reply(socket, translate(outline), `"text":"` + phrase + `","complete":true`)
+  expect_reply(socket, write(" ".repeat(65_400)), `"outlines":[]`)
+}
+
 // The personal dictionary has entries for many number strokes with a 5, such as #A and #TA.
 fn expect_long_numbers(socket: net.Socket) {
   expect_reply(socket, translate("19/".repeat(999) + "19"), `"text":"` + "19".repeat(1000) + `"`)
@@ -242,6 +251,7 @@ fn main() {
   io.save("case.json", dictionary_with_commands())
   expect_reply_soon(socket, translate("AD"), `"text":""`)
   expect_long_phrase_through_commands(socket)
+  expect_long_runs_of_spaces(socket)
 
   expect_lookups_during_flood(socket, port)
 
