@@ -12,8 +12,9 @@ None.
 5. If a proposed entry would change anything that I can write today, even one space or capital in a
    neighboring word, I'm warned.
 6. A broken dictionary file never replaces a working one, and is never half loaded.
-7. An outline that I'm offered never disturbs the plain words around it. It may only join the first
-   if the phrase begins with punctuation, and change the second's case if it ends with some.
+7. An outline that I'm offered never disturbs the plain words around it, unless it forms a longer
+   entry with a neighbor, as an `instead` may too. It may only join the first if the phrase begins
+   with punctuation, and change the second's case if it ends with some.
 8. A number stroke that reads as digits gives exactly the digits that I pressed, each once, in steno
    order.
 9. Strokes with no number stroke among them are read by my entries alone, or else left as steno.
@@ -27,7 +28,6 @@ None.
 - Length beats priority: a two-stroke base entry beats a one-stroke case entry.
 - A word sequence is familiar if she can write it today with the active dictionaries. That includes
   number strokes, so a proposal that would change a number is warned of.
-- A number stroke that has an entry, in any dictionary, is only offered for that entry's text.
 - The number bar counts as a key when outlines are put in order.
 - In a stroke with no vowel or hyphen, the asterisk divides the hands. With no asterisk either, it
   has to be left-hand keys in steno order (`ST`), or have no S, T, P or R (`FG` is `-FG`).
@@ -41,7 +41,6 @@ None.
   between commands aren't, so `{^} {-|}` is made only of commands.
 - A bare command isn't offered just to keep two entries apart. If `KAT/HROG` is "catalog", `{>}`
   between them isn't offered for "cat log". The same goes for number strokes.
-- An entry with empty text isn't part of a bare command's `instead`, since it would add a space.
 - A bare command is needed in an `instead` if any neighbor could show the difference, so `{>}` and
   then "a" can stand for `{>}a`.
 - A waiting `{>}` counts as changing the next word's case, as `{-|}` does.
@@ -59,7 +58,8 @@ None.
 - An entry that a proposal would cut in two is a capture even if its words come out the same, since
   its leftover strokes can join the next word. Those are listed last. Otherwise the fewest strokes
   come first, then sequences with a case or personal entry, then the fewest keys. A number stroke is
-  no such entry.
+  no such entry. If a cut entry's strokes would still read as they did, they can be their own
+  `instead`.
 - `normalize` and `translate` never wait for a search (`write` or `check`). Eight searches can be
   under way, and 256 more can wait. Any beyond those get no reply.
 - A datagram that doesn't begin as a JSON object, or that has an `ok` member, gets no reply.

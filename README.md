@@ -12,6 +12,9 @@ edit takes effect in a few seconds. The server never writes to the files. A dict
 from a pipe, such as `<(zcat base.json.gz)`, keeps what it gave at startup, and the others reload as
 usual.
 
+An edit that keeps a file's size and modification time is only loaded by SIGHUP. A file that keeps
+changing holds up edits to the others until it stops.
+
 ## Requests
 A request is one JSON object in one datagram, and so is its reply. An optional integer `id` comes
 back in the reply. Replies may arrive out of order, and if one is lost it's safe to ask again.
@@ -49,11 +52,19 @@ It finds every way through the formatting commands, with two restrictions:
   wouldn't do without it, and never straight after another. An entry with empty text is never joined
   to the part before.
 
+So it doesn't find a prefix or a suffix of letters by itself, such as `ing` for `{^ing}`, or a text
+that needs two bare commands in a row. And an outline for a phrase such as `-5` may join the word
+before, as in `was-5`.
+
+An outline that's offered, here or as an `instead`, may form a longer entry with a neighbor. `HROG`
+is offered for "log" even if `KAT/HROG` is "catalog".
+
 **check** tries an entry in a `dictionary`, which is `personal` unless you say `case` or `base`.
 Each capture has the strokes, what they mean `before` and `after`, and what she could write
 `instead`, if anything. If the outline is taken, `replaces` gives that entry, as it's written, or
-`hidden_by` does if it's in a higher dictionary. A hidden proposal has no captures, and has
-`replaces` only if its own dictionary has the outline too.
+`hidden_by` does if it's in a higher dictionary. A hidden proposal also has `replaces` if its own
+dictionary has the outline. It has no captures, and isn't checked for what it would capture once
+it's uncovered.
 
 The proposed outline is itself a capture if the text would change, alone or between any entries that
 there could be. So `before` and `after` may be equal, and such captures come last.
@@ -110,6 +121,9 @@ the x of `{&x}`, so `19/9/8` is `1998`. Replies spell it with `#` and letters.
   is `1/1`. `12EU` and `1-D` aren't number strokes.
 - `write` cuts digits in every way that steno order allows, and mixes them with entries. Number
   strokes always join each other, so `1 2` needs an entry, such as `{^ ^}`, and so does `3.5`.
+- A number stroke that has an entry, in any dictionary, is only offered for that entry's text. If
+  `2` is "two", `write` never gives the digit by that stroke.
+- Digits follow the rule for hands (see Strokes), so the one stroke `60` is refused.
 - `check` warns of captured numbers as it does of words. But a number stroke isn't an entry: it's
   never `replaces` or `hidden_by`, and `number` isn't a `dictionary` that a request can name.
 
@@ -140,15 +154,13 @@ that text are recognized as the table above says (src/commands.stet).
 
 - **Suggestions.** Every outline that `write` offers translates back to exactly that phrase. A
   capture's `instead` translates to its `before` with the proposed entry in place (src/suggest.stet,
-  src/protocol.stet). It's only tested that every outline is found, that the easiest come first, and
-  that an entry such as `{^}` or `{-|}` is used only where it's needed.
+  src/protocol.stet). It's only tested that every outline or `instead` is found, that the easiest
+  come first, and that an entry such as `{^}` or `{-|}` is used only where it's needed.
 - **Neighbors.** Between two plain words, an outline from `write` never joins the second. It joins
   the first only if the phrase begins with punctuation, and changes the second's case only if the
   phrase ends with some (src/goal.stet). An `instead` gives just the text that the captured strokes
-  did, whatever is written on either side (src/protocol.stet).
-  All of this assumes that no longer entry matches across the outline and a
-  neighbor, which can happen: `HROG` is offered for "log" even if `KAT/HROG` is "catalog". Which
-  characters are punctuation is only tested.
+  did, whatever is written on either side (src/protocol.stet). All of this assumes that no longer
+  entry matches across the outline and a neighbor. Which characters are punctuation is only tested.
 - **Priority.** An outline means what the highest dictionary that has it says, so no translation or
   suggestion rests on a hidden entry (src/stack.stet). A reply has `hidden_by` exactly when a higher
   dictionary has the proposed outline. If the proposal's own dictionary has it, `replaces` is that

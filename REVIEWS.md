@@ -1,4 +1,6 @@
 # Reviews
+The two bugs below are fixed, and the owner has settled all twelve questions. README.md and NOTES.md
+say what holds today.
 
 ## 2027-01-08, at 059459b
 Two small bugs were found. Neither is in how strokes are translated, suggested or warned of.
