@@ -135,6 +135,7 @@ pub proof fn alike_between(left: [Step], ours: [Step], theirs: [Step], right: [S
 
   claim printed(at_start, left + ours + right) == printed(at_start, left + theirs + right)
 
+  // They stay alike with the left side added, and then with the right.
   alike_in_turn(left, left, ours, theirs)
   alike_in_turn(left + ours, left + theirs, right, right)
 }
