@@ -1,38 +1,32 @@
 # Notes
 
-## Open questions
-None.
-
 ## Rules that must always hold
+These are in the words of the stenographer who uses the server.
+
 1. Every outline that I'm offered for a phrase translates back to exactly that phrase, capitals
    and spaces included.
 2. An entry that a higher dictionary hides is never used, and never suggested to me.
 3. A left-hand key is never taken for the right-hand key with the same letter, or the reverse.
-4. My strokes are read from the left, by the longest entry that fits, and none is lost.
-5. If a proposed entry would change anything that I can write today, even one space or capital in a
-   neighboring word, I'm warned.
-6. A broken dictionary file never replaces a working one, and is never half loaded.
-7. An outline that I'm offered never disturbs the plain words around it, unless it forms a longer
-   entry with a neighbor, as an `instead` may too. It may only join the first if the phrase begins
-   with punctuation, and change the second's case if it ends with some.
-8. A number stroke that reads as digits gives exactly the digits that I pressed, each once, in steno
-   order.
-9. Strokes with no number stroke among them are read by my entries alone, or else left as steno.
-10. An `instead` reads just as the captured strokes did, whatever I write on either side, unless a
-    longer entry matches across them.
-11. However a dictionary was given, a good edit to another one takes effect, and a bad one changes
-    nothing.
-12. A check always shows me the entry that saving my proposal would overwrite.
+4. My strokes are read from the left, by the longest entry that fits, and none is lost. A stroke
+   that no entry takes is left as steno, unless it's a number stroke. That gives exactly the digits
+   that I pressed, each once, in steno order.
+5. A check warns me if my proposal would change anything that I can write today, even one space or
+   capital in a neighboring word. It always shows me the entry that saving it would overwrite.
+6. However my dictionaries were given, a good edit to a file takes effect, and a bad one changes
+   nothing. A broken file never replaces a working one, and is never half loaded.
+7. What I'm offered is safe beside my other strokes, unless a longer entry matches across them. An
+   `instead` reads just as the captured strokes did, whatever I write on either side. An outline for
+   a phrase never disturbs the plain words around it: it may only join the first if the phrase
+   begins with punctuation, and change the second's case if it ends with some.
 
 ## Other rules
 - Length beats priority: a two-stroke base entry beats a one-stroke case entry.
-- A word sequence is familiar if she can write it today with the active dictionaries. That includes
-  number strokes, so a proposal that would change a number is warned of.
+- A word sequence is familiar if it can be written today with the active dictionaries.
 - The number bar counts as a key when outlines are put in order.
 - In a stroke with no vowel or hyphen, the asterisk divides the hands. With no asterisk either, it
   has to be left-hand keys in steno order (`ST`), or have no S, T, P or R (`FG` is `-FG`).
 - A key on the wrong side (`TAK`), between vowels (`AKE`), repeated or in lower case is refused.
-- A digit is its key with the number bar. Replies spell it with `#` and the letter.
+- In any stroke, a digit is its key with the number bar, so `1K` is `#SK`.
 - Text is compared byte for byte, so capitals and extra spaces count.
 - A command is the text between a `{` and the next `}`, with no `{` inside. A backslash escapes
   nothing. Only spaces are dropped around plain text, and not tabs or line breaks.
@@ -53,13 +47,13 @@ None.
 - A path that's a pipe or a device at startup is never read again, even if a file takes its place.
   A file that later becomes one is a bad file.
 - A capture is the shortest sequence that shows the clash, and never has an untranslated stroke
-  before the change. The proposed outline is a capture if its text would change, alone or between
-  any entries that there could be.
+  before the change.
 - An entry that a proposal would cut in two is a capture even if its words come out the same, since
-  its leftover strokes can join the next word. Those are listed last. Otherwise the fewest strokes
-  come first, then sequences with a case or personal entry, then the fewest keys. A number stroke is
-  no such entry. If a cut entry's strokes would still read as they did, they can be their own
-  `instead`.
+  its leftover strokes can join the next word. If the strokes would still read as they did, they can
+  be their own `instead`.
+- Apart from the captures that README.md puts last, those with the fewest strokes come first, then
+  those with a case or personal entry, then those with the fewest keys. A number stroke is no such
+  entry.
 - `normalize` and `translate` never wait for a search (`write` or `check`). Eight searches can be
   under way, and 256 more can wait. Any beyond those get no reply.
 - A datagram that doesn't begin as a JSON object, or that has an `ok` member, gets no reply.
