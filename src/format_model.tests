@@ -1,11 +1,11 @@
 // Compares formatting with a slow, plain model of its rules, on random dictionaries with commands.
-import json
 import random
 import ./check { Proposal }
 import ./goal { Goal }
 import ./model {
-  Row, ask, every_outline, pieces_of, random_row, random_rows, reading, stack_from, steno, with_row,
+  Row, every_outline, pieces_of, random_row, random_rows, reading, stack_from, steno, with_row,
 }
+import ./requests { ask }
 import ./stroke { Outline, Stroke, parse_outline }
 import ./suggest { suggest }
 import ./translate { translate }
@@ -314,12 +314,7 @@ test "with commands, a reply's `instead` is the model's" (seed: u32) {
   rows = random_rows(edit rng, texts)
   for _ in 0..5 {
     row = random_row(edit rng, texts)
-    request = json.object()
-      .text("op", "check")
-      .text("outline", steno(row.outline))
-      .text("text", row.text)
-      .put("dictionary", row.layer)
-    reply = ask(stack_from(rows), request)
+    reply = ask(stack_from(rows), row.proposed())
     for capture in reply.at("captures").items() {
       entries = entries_of(rows, parse_outline(capture.at("outline").text()))
         else panic("a capture can be written today")

@@ -6,7 +6,7 @@ import random
 import ./check { Proposal }
 import ./dictionary { Dictionary, Layer }
 import ./goal { Goal }
-import ./protocol { reply_to }
+import ./requests { ask, check_request, translate_request, write_request }
 import ./stack { Stack }
 import ./stroke { Outline, Stroke, parse_outline }
 import ./suggest { suggest }
@@ -218,13 +218,14 @@ test "every warning is true" (seed: u32) {
   }
 }
 
-pub fn ask(stack: Stack, take request: json.Writer) -> json.Doc {
-  json.parse(reply_to(stack, request.finish()))
+// The request to check this row as a proposal.
+pub fn Row.proposed(self) -> json.Writer {
+  check_request(steno(@outline), @text).put("dictionary", @layer)
 }
 
 // Returns the text that a client gets for an outline, or none if a stroke is left over.
 fn read_back(stack: Stack, written: Str) -> Text? {
-  reply = ask(stack, json.object().text("op", "translate").text("outline", written))
+  reply = ask(stack, translate_request(written))
   if reply.at("complete").bool() { reply.at("text").text() } else { none }
 }
 
@@ -233,7 +234,7 @@ test "the outlines in a reply to write are the model's, and read back" (seed: u3
   rows = random_rows(edit rng)
   stack = stack_from(rows)
   for phrase in phrases {
-    reply = ask(stack, json.object().text("op", "write").text("text", phrase))
+    reply = ask(stack, write_request(phrase))
     offered = reply.at("outlines").decode<List<Text>>()
     expect offered == working_outlines(rows, phrase).first_items(10).map(outline => steno(outline))
     for written in offered { expect read_back(stack, written) == phrase }
@@ -248,13 +249,7 @@ test "a capture's `instead` is the easiest outline that reads back with the entr
   for _ in 0..5 {
     row = random_row(edit rng)
     changed = with_row(rows, row)
-    request = json.object()
-      .text("op", "check")
-      .text("outline", steno(row.outline))
-      .text("text", row.text)
-      .put("dictionary", row.layer)
-      .put("limit", 500)
-    reply = ask(stack_from(rows), request)
+    reply = ask(stack_from(rows), row.proposed().put("limit", 500))
     for capture in reply.at("captures").items() {
       outline = parse_outline(capture.at("outline").text())
       before = capture.at("before").text()

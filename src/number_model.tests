@@ -1,15 +1,15 @@
 // Compares number strokes with the plain models, on random dictionaries whose entries often take
 // them. To the models, a number stroke with no entry is one more row, whose text is `{&digits}`.
-import json
 import random
 import ./format_model {
   entries_of, max_phrase_size, stand_ins, transcript, typeset, working_outlines,
 }
 import ./goal { Goal }
 import ./model {
-  Row, ask, every_outline, pieces_of, random_row, random_rows, reading, stack_from, steno,
+  Row, every_outline, pieces_of, random_row, random_rows, reading, stack_from, steno,
   strokes_with_bar, with_row,
 }
+import ./requests { ask }
 import ./stroke { Stroke, parse_outline }
 import ./suggest { suggest }
 import ./translate { Piece, translate }
@@ -89,13 +89,9 @@ test "numbers are captured as entries for them would be, but never replaced or h
   for _ in 0..5 {
     row = random_row(edit rng, texts, strokes_with_bar)
     changed = with_numbers(with_row(rows, row))
-    request = json.object()
-      .text("op", "check")
-      .text("outline", steno(row.outline))
-      .text("text", row.text)
-      .put("dictionary", row.layer)
-    reply = ask(stack_from(rows), copy request)
-    expect reply.at("captures").json() == ask(stack_from(model), request).at("captures").json()
+    reply = ask(stack_from(rows), row.proposed())
+    expect reply.at("captures").json()
+      == ask(stack_from(model), row.proposed()).at("captures").json()
     expect ["replaces", "hidden_by"].any(name => reply.root().get(name) is not none)
       == rows.any(other => other.outline == row.outline)
 

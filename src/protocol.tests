@@ -2,6 +2,7 @@ import random
 import ./commands { steps_of }
 import ./format { at_start, format, format_alike }
 import ./helpers { stack_of, with_commands, with_exhibits }
+import ./requests { check_request, translate_request, write_request }
 
 test "any text in a request gets a well-formed reply, which gets none itself" (
   outline: Text,
@@ -9,9 +10,9 @@ test "any text in a request gets a well-formed reply, which gets none itself" (
 ) {
   stack = stack_of(`{"S":"is","T":"it","S/T":"a"}`)
   request = each(
-    json.object().text("op", "translate").put("outline", outline).finish(),
-    json.object().text("op", "write").put("text", text).finish(),
-    json.object().text("op", "check").put("outline", outline).put("text", text).finish(),
+    translate_request(outline).finish(),
+    write_request(text).finish(),
+    check_request(outline, text).finish(),
     "\{{text}",
   )
   reply = reply_to(stack, request)
@@ -33,9 +34,9 @@ test "every kind of reply begins with its request's id" {
 
 test "check tries the personal dictionary unless it's told another" {
   stack = stack_of(`{}`, personal: `{"T":"it"}`, case: `{"S":"Smith"}`)
-  expect reply_to(stack, `{"op":"check","outline":"T","text":"x"}`)
+  expect reply_to(stack, check_request("T", "x").finish())
     .ends_with(`"replaces":{"text":"it","dictionary":"personal"}}`)
-  expect reply_to(stack, `{"op":"check","outline":"S","text":"x"}`)
+  expect reply_to(stack, check_request("S", "x").finish())
     .ends_with(`"hidden_by":{"text":"Smith","dictionary":"case"}}`)
 }
 
@@ -96,10 +97,13 @@ test "a bad stroke's message ends with the reason, at any length" (start: Text) 
   }
 }
 
+fn checked(stack: Stack, outline: Str, text: Str) -> CheckReply {
+  json.decode<CheckReply>(reply_to(stack, check_request(outline, text).finish()))
+}
+
 test "check takes the proposed text exactly as it's given" (drawn: Text) {
   for text in [drawn[..], "it", " it", "it ", "It", `{^}`, `i{^t}`, ` {#Return}`] {
-    request = json.object().text("op", "check").text("outline", "T").text("text", text).finish()
-    reply = json.decode<CheckReply>(reply_to(stack_of(`{"T":"it"}`), request))
+    reply = checked(stack_of(`{"T":"it"}`), "T", text)
     steps = steps_of(text)
     has_commands = steps != [:part(:plain, text)]
     is_same = if has_commands { format_alike(steps, steps_of("it")) } else { text == "it" }
@@ -115,11 +119,6 @@ test "a reply may have 65,507 bytes, and no more" {
   expect reply_to(Stack(), start + `TA"}`).contains("too_large")
 }
 
-fn check_with_commands(outline: Str, text: Str) -> CheckReply {
-  request = json.object().text("op", "check").text("outline", outline).text("text", text).finish()
-  json.decode<CheckReply>(reply_to(stack_of(with_commands), request))
-}
-
 test "`instead` does to the words on either side what the captured strokes did" {
   (outline, text, before, after, instead) = each(
     ("WAUBG/-G", "Woking", "walking", "Woking", "WAUBG/*G"),
@@ -128,17 +127,17 @@ test "`instead` does to the words on either side what the captured strokes did" 
     ("PHR", "Mr.", "Mr.", "Mr.", "PHR/KPA"),
     ("KW-BG", ",", ",", ",", "TK-LS/KW-BG"),
   )
-  expect check_with_commands(outline, text).captures
+  expect checked(stack_of(with_commands), outline, text).captures
     == [CaptureReply { outline, before, after, instead }]
 }
 
 test "a replaced entry is shown as it's written" {
-  expect check_with_commands("-G", "ing").replaces
+  expect checked(stack_of(with_commands), "-G", "ing").replaces
     == EntryReply { text: `{^ing}`, dictionary: :base }
 }
 
 test "a bare command's `instead` adds no space" {
-  request = `{"op":"check","outline":"KPA","text":"Kappa"}`
+  request = check_request("KPA", "Kappa").finish()
   expect reply_to(stack_of(`{"KPA":"{-|}","KPA*":"{-|}","O":""}`), request)
     .contains(`"before":"","after":"Kappa","instead":"KPA*"`)
   expect not reply_to(stack_of(`{"KPA":"{-|}","A":"{^}{-|}","O":""}`), request).contains("instead")
@@ -158,13 +157,12 @@ test "the number bar alone, or with a key that has no digit, is left as steno" {
 }
 
 test "`number` isn't a dictionary that an entry can go in" {
-  request = `{"op":"check","outline":"KAT","text":"cat","dictionary":"number"}`
+  request = check_request("KAT", "cat").text("dictionary", "number").finish()
   expect reply_to(stack_of(with_exhibits), request).starts_with(`{"ok":false,"error":"bad_request"`)
 }
 
 test "a captured number has an `instead`, and is neither replaced nor hiding" {
-  request =
-    `{"op":"check","outline":"19","text":"teen","dictionary":"` + each(Layer.all).name + `"}`
+  request = check_request("19", "teen").text("dictionary", each(Layer.all).name).finish()
   expect reply_to(stack_of(with_exhibits), request)
     == `{"ok":true,"outline":"#S-T","capture_count":1,"captures":[`
       + `{"outline":"#S-T","before":"19","after":"teen","instead":"#S/#-T"}]}`
@@ -172,8 +170,7 @@ test "a captured number has an `instead`, and is neither replaced nor hiding" {
 
 // Returns the `instead` of the one capture, which has to be the proposed outline.
 fn instead_of(stack: Stack, outline: Str, text: Str) -> Text? {
-  request = json.object().text("op", "check").text("outline", outline).text("text", text).finish()
-  reply = json.decode<CheckReply>(reply_to(stack, request))
+  reply = checked(stack, outline, text)
   expect reply.captures.map(capture => capture.outline) == [reply.outline]
   reply.captures[0].instead
 }
@@ -199,10 +196,7 @@ test "a hidden proposal shows the entry that it would overwrite, and no other" {
     (`{}`, "personal", ""),
   )
   stack = stack_of(`{"TKO":"do"}`, personal, `{"TKO":"Ms. Doe"}`)
-  expect reply_to(
-    stack,
-    `{"op":"check","outline":"TKO","text":"dough","dictionary":"` + layer + `"}`,
-  )
+  expect reply_to(stack, check_request("TKO", "dough").text("dictionary", layer).finish())
     == `{"ok":true,"outline":"TKO","capture_count":0,"captures":[],`
       + replaces
       + `"hidden_by":{"text":"Ms. Doe","dictionary":"case"}}`
@@ -210,7 +204,7 @@ test "a hidden proposal shows the entry that it would overwrite, and no other" {
 
 fn write_cats(count: Size, gap: Str) -> Text {
   phrase = List.filled(count, Text("cat")).join(gap)
-  request = json.object().text("op", "write").text("text", phrase).finish()
+  request = write_request(phrase).finish()
   reply_to(stack_of(`{"KAT":"cat","S-P":"{^ ^}"}`), request)
 }
 
@@ -230,7 +224,7 @@ test "a phrase is refused just if it has over 200 words, however they're spaced"
   }
 
   phrase.add(" ".repeat(rng.below(300)))
-  reply = reply_to(Stack(), json.object().text("op", "write").text("text", phrase).finish())
+  reply = reply_to(Stack(), write_request(phrase).finish())
   if count > 200 {
     expect reply.contains("has too many words")
   } else {
