@@ -2,8 +2,9 @@
 import random
 import ./check { Proposal }
 import ./goal { Goal }
-import ./model {
-  Row, every_outline, pieces_of, random_row, random_rows, reading, stack_from, steno, with_row,
+import ./models/rows {
+  Row, every_outline, pieces_of, random_row, random_row_for_each, random_rows, reading, stack_from,
+  steno, strokes_spelled, with_row,
 }
 import ./requests { ask }
 import ./stroke { Outline, Stroke, parse_outline }
@@ -132,7 +133,7 @@ fn can_differ(before: [Text], after: [Text]) -> Bool {
 }
 
 test "a proposed outline is a capture exactly when some neighbors would show a change" {
-  (once, twice) = ([Stroke { bits: 2 }], [Stroke { bits: 2 }, Stroke { bits: 2 }])
+  (once, twice) = (strokes_spelled("S"), strokes_spelled("S/S"))
   today = texts[each(0..texts.size)]
   stack = stack_from([Row { layer: :base, outline: once, text: today }])
   for text in texts {
@@ -268,11 +269,7 @@ fn outlines_where(
 
 // Three strokes leave few entries that can be written together, so here each text has its own.
 fn roomy_rows(edit rng: random.Rng) -> List<Row> {
-  List.filled_by(10, i => Row {
-    layer: :base,
-    outline: [Stroke { bits: u32(i + 1) }],
-    text: texts[rng.below(texts.size)],
-  })
+  random_row_for_each(edit rng, texts, strokes_spelled("#/S/#S/T/#T/ST/#ST/K/#K/SK"))
 }
 
 // The model tries every run of entries, so it's only quick for a phrase of a few bytes.

@@ -5,14 +5,17 @@ import ./format_model {
   entries_of, max_phrase_size, stand_ins, transcript, typeset, working_outlines,
 }
 import ./goal { Goal }
-import ./model {
-  Row, every_outline, pieces_of, random_row, random_rows, reading, stack_from, steno,
-  strokes_with_bar, with_row,
+import ./models/rows {
+  Row, every_outline, pieces_of, random_row, random_row_for_each, random_rows, reading, stack_from,
+  steno, strokes_spelled, with_row,
 }
 import ./requests { ask }
-import ./stroke { Stroke, parse_outline }
+import ./stroke { parse_outline }
 import ./suggest { suggest }
 import ./translate { Piece, translate }
+
+// The first is the only one that isn't a number stroke.
+const strokes_with_bar = strokes_spelled("#K/#S/#T/#ST")
 
 const numbers: List<Text> = ["1", "2", "12"]
 const glue_marks = ascii_set(`{&}`)
@@ -58,11 +61,7 @@ test "with numbers, translation agrees with the model" (seed: u32) {
 
 // These leave the number strokes free, and can all be written together.
 fn rows_without_bar(edit rng: random.Rng) -> List<Row> {
-  List.filled_by(6, i => Row {
-    layer: :base,
-    outline: [Stroke { bits: u32(2 * i + 2) }],
-    text: texts[rng.below(texts.size)],
-  })
+  random_row_for_each(edit rng, texts, strokes_spelled("S/T/ST/K/SK/TK"))
 }
 
 test "with numbers, the suggestions are the easiest of all the outlines that may be offered" (
