@@ -1,10 +1,9 @@
-// Compares number strokes with the plain models, on random dictionaries whose entries often take
+// Compares number strokes with the slow models, on random dictionaries whose entries often take
 // them. To the models, a number stroke with no entry is one more row, whose text is `{&digits}`.
 import random
-import ./format_model {
-  entries_of, max_phrase_size, stand_ins, transcript, typeset, working_outlines,
-}
 import ./goal { Goal }
+import ./models/formatting { entries_of, typeset, typeset_outline }
+import ./models/offers { instead_outlines, max_phrase_size, write_outlines }
 import ./models/rows {
   Row, every_outline, pieces_of, random_row, random_row_for_each, random_rows, reading, stack_from,
   steno, strokes_spelled, with_row,
@@ -50,7 +49,7 @@ test "with numbers, translation agrees with the model" (seed: u32) {
   (stack, model) = (stack_from(rows), with_numbers(rows))
   for outline in every_outline(strokes_with_bar) {
     translation = translate(stack, outline)
-    expect translation.text == transcript(model, outline)
+    expect translation.text == typeset_outline(model, outline)
     expect translation.is_complete == (reading(model, outline) is not none)
     expect translation.pieces == pieces_of(model, outline).map(piece => {
       if piece.source == :steno or rows.any(row => row.outline == piece.outline) { return piece }
@@ -74,7 +73,7 @@ test "with numbers, the suggestions are the easiest of all the outlines that may
   for _ in 0..8 {
     drawn = List.filled_by(1 + rng.below(4), _ => parts[rng.below(parts.size)])
     phrase = typeset(drawn).first_bytes(max_phrase_size)
-    working = working_outlines(model, phrase)
+    working = write_outlines(model, phrase)
     for limit in [1, 2, 500] {
       expect suggest(stack, Goal { phrase }, limit) == working.first_items(limit)
     }
@@ -99,9 +98,9 @@ test "numbers are captured as entries for them would be, but never replaced or h
       entries = entries_of(model, outline) else panic("a capture can be written today")
       before = typeset(entries)
       expect capture.at("before").text() == before
-      expect capture.at("after").text() == transcript(changed, outline)
+      expect capture.at("after").text() == typeset_outline(changed, outline)
       if before.size > max_phrase_size { continue }
-      working = stand_ins(changed, entries)
+      working = instead_outlines(changed, entries)
       expect capture.at("instead").opt_text() == working.first().map(easiest => steno(easiest))
     }
   }

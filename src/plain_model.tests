@@ -5,7 +5,8 @@ import random
 import ./check { Proposal }
 import ./goal { Goal }
 import ./models/rows {
-  Row, every_outline, pieces_of, random_row, random_rows, reading, stack_from, steno, with_row,
+  Row, easiest_first, every_outline, pieces_of, random_row, random_rows, reading, stack_from, steno,
+  with_row,
 }
 import ./requests { ask, translate_request, write_request }
 import ./stack { Stack }
@@ -16,7 +17,7 @@ import ./translate { Piece, translate }
 const texts: List<Text> = ["a", "a", "b", "b", "a b", "b a", "a a", ""]
 const phrases: List<Text> = ["a", "a b", "a  b", "b a a", "a a a", "a b a b", "b b a a b"]
 
-fn transcript(rows: [Row], outline: [Stroke]) -> Text {
+fn spaced_pieces(rows: [Row], outline: [Stroke]) -> Text {
   pieces_of(rows, outline).map(piece => piece.text).join(" ")
 }
 
@@ -25,24 +26,20 @@ fn text_of(rows: [Row], outline: [Stroke]) -> Text? {
 }
 
 // Returns every way to put entries end to end for the phrase, whether or not it reads back.
-fn attempts(rows: [Row], phrase: Str) -> List<Outline> {
+fn joined_outlines(rows: [Row], phrase: Str) -> List<Outline> {
   var found = List<Outline>()
   for row in rows {
     if row.text == phrase { found.push_unique(row.outline) }
     rest = phrase.strip_prefix("{row.text} ") else continue
-    for ending in attempts(rows, rest) { found.push_unique(row.outline + ending) }
+    for ending in joined_outlines(rows, rest) { found.push_unique(row.outline + ending) }
   }
 
   found
 }
 
-// Returns the attempts that read back, easiest first.
-fn working_outlines(rows: [Row], phrase: Str) -> List<Outline> {
-  attempts(rows, phrase)
-    .filter(outline => text_of(rows, outline) == phrase)
-    .sorted_by(
-      outline => (outline.size, outline.sum(stroke => stroke.bits.count_ones()), outline[..])
-    )
+// Returns those that read back, easiest first.
+fn outlines_that_read_back(rows: [Row], phrase: Str) -> List<Outline> {
+  easiest_first(joined_outlines(rows, phrase).filter(outline => text_of(rows, outline) == phrase))
 }
 
 test "translation agrees with the model" (seed: u32) {
@@ -53,7 +50,7 @@ test "translation agrees with the model" (seed: u32) {
     translation = translate(stack, outline)
     expect translation.is_complete == (reading(rows, outline) is not none)
     expect translation.pieces == pieces_of(rows, outline)
-    expect translation.text == transcript(rows, outline)
+    expect translation.text == spaced_pieces(rows, outline)
     used = reading(rows, outline) else continue
     expect translation.text == text_of(rows, outline)
     expect translation.pieces
@@ -66,7 +63,7 @@ test "the suggestions are the easiest of all the outlines that work" (seed: u32)
   rows = random_rows(edit rng, texts)
   stack = stack_from(rows)
   for phrase in phrases {
-    working = working_outlines(rows, phrase)
+    working = outlines_that_read_back(rows, phrase)
     for limit in [1, 2, 500] {
       expect suggest(stack, Goal { phrase }, limit) == working.first_items(limit)
     }
@@ -125,7 +122,8 @@ test "the outlines in a reply to write are the model's, and read back" (seed: u3
   for phrase in phrases {
     reply = ask(stack, write_request(phrase))
     offered = reply.at("outlines").decode<List<Text>>()
-    expect offered == working_outlines(rows, phrase).first_items(10).map(outline => steno(outline))
+    expect offered
+      == outlines_that_read_back(rows, phrase).first_items(10).map(outline => steno(outline))
     for written in offered { expect read_back(stack, written) == phrase }
   }
 }
@@ -143,10 +141,11 @@ test "a capture's `instead` is the easiest outline that reads back with the entr
       outline = parse_outline(capture.at("outline").text())
       before = capture.at("before").text()
       expect before == text_of(rows, outline)
-      expect capture.at("after").text() == transcript(changed, outline)
+      expect capture.at("after").text() == spaced_pieces(changed, outline)
 
       instead = capture.at("instead").opt_text()
-      expect instead == working_outlines(changed, before).first().map(easiest => steno(easiest))
+      expect instead
+        == outlines_that_read_back(changed, before).first().map(easiest => steno(easiest))
       if instead is some(written) { expect read_back(stack_from(changed), written) == before }
     }
   }

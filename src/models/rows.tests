@@ -1,5 +1,5 @@
-// What all of the models share: dictionaries as one plain list of rows, ways to draw them, and
-// longest match. This file has no tests of the server.
+// What all of the models share: dictionaries as one plain list of rows, ways to draw them,
+// longest match and the order of outlines.
 import json
 import random
 import ../dictionary { Dictionary, Layer }
@@ -9,18 +9,11 @@ import ../stroke { Outline, Stroke, parse_outline }
 import ../translate { Piece }
 
 // The models' own spelling of an outline.
-pub fn steno(outline: [Stroke]) -> Text {
-  outline
-    .map(stroke => {
-      (left, middle, right) =
-        (keys_in(stroke, 0, 8), keys_in(stroke, 8, 13), keys_in(stroke, 13, 23))
-      if middle.is_empty() and not right.is_empty() {
-        "{left}-{right}"
-      } else {
-        left + middle + right
-      }
-    })
-    .join("/")
+pub fn steno(outline: [Stroke]) -> Text { outline.map(stroke => stroke_in_steno(stroke)).join("/") }
+
+fn stroke_in_steno(stroke: Stroke) -> Text {
+  (left, middle, right) = (keys_in(stroke, 0, 8), keys_in(stroke, 8, 13), keys_in(stroke, 13, 23))
+  if middle.is_empty() and not right.is_empty() { "{left}-{right}" } else { left + middle + right }
 }
 
 fn keys_in(stroke: Stroke, from: Int, to: Int) -> Text {
@@ -131,4 +124,11 @@ pub fn pieces_of(rows: [Row], outline: [Stroke]) -> List<Piece> {
   }
 
   [first] + pieces_of(rows, outline[first.outline.size..])
+}
+
+// The fewest strokes come first, and then the fewest keys.
+pub fn easiest_first(outlines: [Outline]) -> List<Outline> {
+  outlines.sorted_by(
+    outline => (outline.size, outline.sum(stroke => stroke.bits.count_ones()), outline[..])
+  )
 }
