@@ -4,6 +4,8 @@ import ./format { at_start, format, format_alike }
 import ./helpers { stack_of, with_commands, with_exhibits }
 import ./requests { check_request, translate_request, write_request }
 
+// ---- Any request, and its id.
+
 test "any text in a request gets a well-formed reply, which gets none itself" (
   outline: Text,
   text: Text,
@@ -32,34 +34,6 @@ test "every kind of reply begins with its request's id" {
   expect reply_to(Stack(), "{start}{request}}").starts_with(start + `"ok":`)
 }
 
-test "check tries the personal dictionary unless it's told another" {
-  stack = stack_of(`{}`, personal: `{"T":"it"}`, case: `{"S":"Smith"}`)
-  expect reply_to(stack, check_request("T", "x").finish())
-    .ends_with(`"replaces":{"text":"it","dictionary":"personal"}}`)
-  expect reply_to(stack, check_request("S", "x").finish())
-    .ends_with(`"hidden_by":{"text":"Smith","dictionary":"case"}}`)
-}
-
-test "a reply lists 10 results, or from 1 to 500" {
-  var entries = json.object().text("KAT", "cat")
-  for bits in 1..=501 {
-    entries = entries.text("HROG/{stroke.Stroke { bits: u32(bits) }.spelling()}", "log")
-  }
-
-  stack = stack_of(entries.finish())
-  (start, list) = each(
-    (`{"op":"write","text":"log"`, "outlines"),
-    (`{"op":"check","outline":"KAT/HROG","text":"catalog"`, "captures"),
-  )
-  for (end, count) in [("}", 10), (`,"limit":1}`, 1), (`,"limit":500}`, 500)] {
-    expect json.parse(reply_to(stack, start + end)).at(list).items().count() == count
-  }
-
-  for end in [`,"limit":0}`, `,"limit":501}`] {
-    expect json.parse(reply_to(stack, start + end)).at("error").text() == "bad_request"
-  }
-}
-
 test "a request with a repeated member or a bad byte still gets its id back" {
   repeated = `{"id":7,"op":"write","text":"a","text":"b"}`
   latin_1 = concat([`{"id":7,"op":"write","text":"caf`, [0xe9], `"}`])
@@ -81,6 +55,8 @@ test "whatever else an object holds, its id comes back, and an `ok` stops the re
   }
 }
 
+// ---- Bad strokes.
+
 test "strokes with spaces between them are refused with the reason" {
   reply = reply_to(Stack(), `{"op":"translate","outline":"` + "KAT ".repeat(200) + `"}`)
   expect reply.ends_with(`an S, T, P or R could be on either hand, so write LEFT-RIGHT"}`)
@@ -97,19 +73,25 @@ test "a bad stroke's message ends with the reason, at any length" (start: Text) 
   }
 }
 
-fn checked(stack: Stack, outline: Str, text: Str) -> CheckReply {
-  json.decode<CheckReply>(reply_to(stack, check_request(outline, text).finish()))
-}
+// ---- Limits.
 
-test "check takes the proposed text exactly as it's given" (drawn: Text) {
-  for text in [drawn[..], "it", " it", "it ", "It", `{^}`, `i{^t}`, ` {#Return}`] {
-    reply = checked(stack_of(`{"T":"it"}`), "T", text)
-    steps = steps_of(text)
-    has_commands = steps != [:part(:plain, text)]
-    is_same = if has_commands { format_alike(steps, steps_of("it")) } else { text == "it" }
-    after = if has_commands { format(at_start, steps).text } else { text }
-    expect reply.capture_count == if is_same { 0 } else { 1 }
-    expect reply.captures.all(capture => capture.after == after)
+test "a reply lists 10 results, or from 1 to 500" {
+  var entries = json.object().text("KAT", "cat")
+  for bits in 1..=501 {
+    entries = entries.text("HROG/{stroke.Stroke { bits: u32(bits) }.spelling()}", "log")
+  }
+
+  stack = stack_of(entries.finish())
+  (start, list) = each(
+    (`{"op":"write","text":"log"`, "outlines"),
+    (`{"op":"check","outline":"KAT/HROG","text":"catalog"`, "captures"),
+  )
+  for (end, count) in [("}", 10), (`,"limit":1}`, 1), (`,"limit":500}`, 500)] {
+    expect json.parse(reply_to(stack, start + end)).at(list).items().count() == count
+  }
+
+  for end in [`,"limit":0}`, `,"limit":501}`] {
+    expect json.parse(reply_to(stack, start + end)).at("error").text() == "bad_request"
   }
 }
 
@@ -117,89 +99,6 @@ test "a reply may have 65,507 bytes, and no more" {
   start = `{"op":"normalize","outline":"` + "T/".repeat(32_741)
   expect reply_to(Stack(), start + `T"}`).size == 65_507
   expect reply_to(Stack(), start + `TA"}`).contains("too_large")
-}
-
-test "`instead` does to the words on either side what the captured strokes did" {
-  (outline, text, before, after, instead) = each(
-    ("WAUBG/-G", "Woking", "walking", "Woking", "WAUBG/*G"),
-    ("-G", "ing", "ing", "ing", "*G"),
-    ("RE", "re", "re", "re", "RE/TK-LS"),
-    ("PHR", "Mr.", "Mr.", "Mr.", "PHR/KPA"),
-    ("KW-BG", ",", ",", ",", "TK-LS/KW-BG"),
-  )
-  expect checked(stack_of(with_commands), outline, text).captures
-    == [CaptureReply { outline, before, after, instead }]
-}
-
-test "a replaced entry is shown as it's written" {
-  expect checked(stack_of(with_commands), "-G", "ing").replaces
-    == EntryReply { text: `{^ing}`, dictionary: :base }
-}
-
-test "a bare command's `instead` adds no space" {
-  request = check_request("KPA", "Kappa").finish()
-  expect reply_to(stack_of(`{"KPA":"{-|}","KPA*":"{-|}","O":""}`), request)
-    .contains(`"before":"","after":"Kappa","instead":"KPA*"`)
-  expect not reply_to(stack_of(`{"KPA":"{-|}","A":"{^}{-|}","O":""}`), request).contains("instead")
-}
-
-test "a number stroke is translated, and its piece's dictionary is `number`" {
-  expect reply_to(stack_of(with_exhibits), `{"op":"translate","outline":"KPEUBT/12"}`)
-    == `{"ok":true,"outline":"KPEUBT/#ST","text":"exhibit 12","complete":true,"pieces":[`
-      + `{"outline":"KPEUBT","text":"exhibit","dictionary":"base"},`
-      + `{"outline":"#ST","text":"12","dictionary":"number"}]}`
-}
-
-test "the number bar alone, or with a key that has no digit, is left as steno" {
-  expect reply_to(stack_of(with_exhibits), `{"op":"translate","outline":"#/1K/1*"}`)
-    == `{"ok":true,"outline":"#/#SK/#S*","text":"# #SK #S*","complete":false,"pieces":[`
-      + `{"outline":"#","text":"#"},{"outline":"#SK","text":"#SK"},{"outline":"#S*","text":"#S*"}]}`
-}
-
-test "`number` isn't a dictionary that an entry can go in" {
-  request = check_request("KAT", "cat").text("dictionary", "number").finish()
-  expect reply_to(stack_of(with_exhibits), request).starts_with(`{"ok":false,"error":"bad_request"`)
-}
-
-test "a captured number has an `instead`, and is neither replaced nor hiding" {
-  request = check_request("19", "teen").text("dictionary", each(Layer.all).name).finish()
-  expect reply_to(stack_of(with_exhibits), request)
-    == `{"ok":true,"outline":"#S-T","capture_count":1,"captures":[`
-      + `{"outline":"#S-T","before":"19","after":"teen","instead":"#S/#-T"}]}`
-}
-
-// Returns the `instead` of the one capture, which has to be the proposed outline.
-fn instead_of(stack: Stack, outline: Str, text: Str) -> Text? {
-  reply = checked(stack, outline, text)
-  expect reply.captures.map(capture => capture.outline) == [reply.outline]
-  reply.captures[0].instead
-}
-
-test "`instead` joins the digits beside it just if the captured strokes did" {
-  stack = stack_of(`{"TWEFL":"12"}`)
-  expect instead_of(stack, "12", each("dozen", "12")) == "#S/#T"
-  expect instead_of(stack, "TWEFL", "twelve") is none
-  expect reply_to(stack, `{"op":"write","text":"12"}`)
-    == `{"ok":true,"outlines":["#ST","TWEFL","#S/#T"]}`
-}
-
-test "`instead` passes a waiting capital on if the captured strokes did" {
-  quotes = `{"KW-GS":"{~|\"^}","KW*":"{\"^}"`
-  expect instead_of(stack_of(quotes + `,"KW-RBGS":"{~|\"^}"}`), "KW-GS", "question") == "KW-RBGS"
-  expect instead_of(stack_of(quotes + "}"), "KW-GS", "question") is none
-}
-
-test "a hidden proposal shows the entry that it would overwrite, and no other" {
-  (personal, layer, replaces) = each(
-    (`{"TKO":"due"}`, "personal", `"replaces":{"text":"due","dictionary":"personal"},`),
-    (`{"TKO":"due"}`, "base", `"replaces":{"text":"do","dictionary":"base"},`),
-    (`{}`, "personal", ""),
-  )
-  stack = stack_of(`{"TKO":"do"}`, personal, `{"TKO":"Ms. Doe"}`)
-  expect reply_to(stack, check_request("TKO", "dough").text("dictionary", layer).finish())
-    == `{"ok":true,"outline":"TKO","capture_count":0,"captures":[],`
-      + replaces
-      + `"hidden_by":{"text":"Ms. Doe","dictionary":"case"}}`
 }
 
 fn write_cats(count: Size, gap: Str) -> Text {
@@ -230,4 +129,119 @@ test "a phrase is refused just if it has over 200 words, however they're spaced"
   } else {
     expect reply == `{"ok":true,"outlines":[]}`
   }
+}
+
+// ---- What translate replies.
+
+test "a number stroke is translated, and its piece's dictionary is `number`" {
+  expect reply_to(stack_of(with_exhibits), `{"op":"translate","outline":"KPEUBT/12"}`)
+    == `{"ok":true,"outline":"KPEUBT/#ST","text":"exhibit 12","complete":true,"pieces":[`
+      + `{"outline":"KPEUBT","text":"exhibit","dictionary":"base"},`
+      + `{"outline":"#ST","text":"12","dictionary":"number"}]}`
+}
+
+test "the number bar alone, or with a key that has no digit, is left as steno" {
+  expect reply_to(stack_of(with_exhibits), `{"op":"translate","outline":"#/1K/1*"}`)
+    == `{"ok":true,"outline":"#/#SK/#S*","text":"# #SK #S*","complete":false,"pieces":[`
+      + `{"outline":"#","text":"#"},{"outline":"#SK","text":"#SK"},{"outline":"#S*","text":"#S*"}]}`
+}
+
+// ---- What check takes from its request.
+
+fn checked(stack: Stack, outline: Str, text: Str) -> CheckReply {
+  json.decode<CheckReply>(reply_to(stack, check_request(outline, text).finish()))
+}
+
+test "check tries the personal dictionary unless it's told another" {
+  stack = stack_of(`{}`, personal: `{"T":"it"}`, case: `{"S":"Smith"}`)
+  expect reply_to(stack, check_request("T", "x").finish())
+    .ends_with(`"replaces":{"text":"it","dictionary":"personal"}}`)
+  expect reply_to(stack, check_request("S", "x").finish())
+    .ends_with(`"hidden_by":{"text":"Smith","dictionary":"case"}}`)
+}
+
+test "`number` isn't a dictionary that an entry can go in" {
+  request = check_request("KAT", "cat").text("dictionary", "number").finish()
+  expect reply_to(stack_of(with_exhibits), request).starts_with(`{"ok":false,"error":"bad_request"`)
+}
+
+test "check takes the proposed text exactly as it's given" (drawn: Text) {
+  for text in [drawn[..], "it", " it", "it ", "It", `{^}`, `i{^t}`, ` {#Return}`] {
+    reply = checked(stack_of(`{"T":"it"}`), "T", text)
+    steps = steps_of(text)
+    has_commands = steps != [:part(:plain, text)]
+    is_same = if has_commands { format_alike(steps, steps_of("it")) } else { text == "it" }
+    after = if has_commands { format(at_start, steps).text } else { text }
+    expect reply.capture_count == if is_same { 0 } else { 1 }
+    expect reply.captures.all(capture => capture.after == after)
+  }
+}
+
+// ---- The entries that a proposal replaces, or is hidden by.
+
+test "a replaced entry is shown as it's written" {
+  expect checked(stack_of(with_commands), "-G", "ing").replaces
+    == EntryReply { text: `{^ing}`, dictionary: :base }
+}
+
+test "a hidden proposal shows the entry that it would overwrite, and no other" {
+  (personal, layer, replaces) = each(
+    (`{"TKO":"due"}`, "personal", `"replaces":{"text":"due","dictionary":"personal"},`),
+    (`{"TKO":"due"}`, "base", `"replaces":{"text":"do","dictionary":"base"},`),
+    (`{}`, "personal", ""),
+  )
+  stack = stack_of(`{"TKO":"do"}`, personal, `{"TKO":"Ms. Doe"}`)
+  expect reply_to(stack, check_request("TKO", "dough").text("dictionary", layer).finish())
+    == `{"ok":true,"outline":"TKO","capture_count":0,"captures":[],`
+      + replaces
+      + `"hidden_by":{"text":"Ms. Doe","dictionary":"case"}}`
+}
+
+// ---- A capture's `instead`.
+
+// Returns the `instead` of the one capture, which has to be the proposed outline.
+fn instead_of(stack: Stack, outline: Str, text: Str) -> Text? {
+  reply = checked(stack, outline, text)
+  expect reply.captures.map(capture => capture.outline) == [reply.outline]
+  reply.captures[0].instead
+}
+
+test "`instead` does to the words on either side what the captured strokes did" {
+  (outline, text, before, after, instead) = each(
+    ("WAUBG/-G", "Woking", "walking", "Woking", "WAUBG/*G"),
+    ("-G", "ing", "ing", "ing", "*G"),
+    ("RE", "re", "re", "re", "RE/TK-LS"),
+    ("PHR", "Mr.", "Mr.", "Mr.", "PHR/KPA"),
+    ("KW-BG", ",", ",", ",", "TK-LS/KW-BG"),
+  )
+  expect checked(stack_of(with_commands), outline, text).captures
+    == [CaptureReply { outline, before, after, instead }]
+}
+
+test "a bare command's `instead` adds no space" {
+  request = check_request("KPA", "Kappa").finish()
+  expect reply_to(stack_of(`{"KPA":"{-|}","KPA*":"{-|}","O":""}`), request)
+    .contains(`"before":"","after":"Kappa","instead":"KPA*"`)
+  expect not reply_to(stack_of(`{"KPA":"{-|}","A":"{^}{-|}","O":""}`), request).contains("instead")
+}
+
+test "a captured number has an `instead`, and is neither replaced nor hiding" {
+  request = check_request("19", "teen").text("dictionary", each(Layer.all).name).finish()
+  expect reply_to(stack_of(with_exhibits), request)
+    == `{"ok":true,"outline":"#S-T","capture_count":1,"captures":[`
+      + `{"outline":"#S-T","before":"19","after":"teen","instead":"#S/#-T"}]}`
+}
+
+test "`instead` joins the digits beside it just if the captured strokes did" {
+  stack = stack_of(`{"TWEFL":"12"}`)
+  expect instead_of(stack, "12", each("dozen", "12")) == "#S/#T"
+  expect instead_of(stack, "TWEFL", "twelve") is none
+  expect reply_to(stack, `{"op":"write","text":"12"}`)
+    == `{"ok":true,"outlines":["#ST","TWEFL","#S/#T"]}`
+}
+
+test "`instead` passes a waiting capital on if the captured strokes did" {
+  quotes = `{"KW-GS":"{~|\"^}","KW*":"{\"^}"`
+  expect instead_of(stack_of(quotes + `,"KW-RBGS":"{~|\"^}"}`), "KW-GS", "question") == "KW-RBGS"
+  expect instead_of(stack_of(quotes + "}"), "KW-GS", "question") is none
 }
