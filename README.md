@@ -199,4 +199,4 @@ src/model.tests compares translations, suggestions, warnings and replies with a 
 random dictionaries, src/format_model.tests does so with commands, and src/number_model.tests with
 number strokes. src/stroke.tests reads all 8,388,607 strokes, and shuffled keys and digits.
 test/run.stet runs the built server with 250,000 entries. It writes 200 words through prefixes,
-suffixes and letters, and a number of 21,000 digits. test/pipes.sh runs it with real pipes.
+suffixes and letters, and a number of 21,000 digits. test/reload.sh runs it with real pipes.

@@ -88,6 +88,15 @@ test "it doesn't start with two files for one dictionary" {
   })
 }
 
+test "a second server can't take the first one's port" {
+  with_server(() => {
+    result = run_command("--port 8090 --base base")
+    expect result.exit_code == 1
+    expect result.stderr.contains("already in use")
+    expect ask(`{"op":"write","text":"cat"}`) == `{"ok":true,"outlines":["KAT"]}`
+  })
+}
+
 test "a bad file's entry is named at startup" {
   (contents, complaint) = each(
     (`{"T":"a","T":"b"}`, `"case": "T": appears twice`),

@@ -2,7 +2,7 @@ import random
 import ./commands { steps_of }
 import ./format { at_start, format, format_alike }
 import ./helpers { stack_of, with_commands, with_exhibits }
-import ./requests { check_request, translate_request, write_request }
+import ./requests { ask, check_request, translate_request, write_request }
 
 // ---- Any request, and its id.
 
@@ -146,6 +146,25 @@ test "the number bar alone, or with a key that has no digit, is left as steno" {
       + `{"outline":"#","text":"#"},{"outline":"#SK","text":"#SK"},{"outline":"#S*","text":"#S*"}]}`
 }
 
+test "digits follow the rule for hands, so 60 takes two strokes" {
+  expect ask(Stack(), translate_request("60")).at("error").text() == "bad_stroke"
+  expect ask(Stack(), translate_request("6/0")).at("text").text() == "60"
+  expect offered(Stack(), "60") == ["#-F/#O"]
+}
+
+// ---- What write replies.
+
+fn offered(stack: Stack, phrase: Str) -> List<Text> {
+  ask(stack, write_request(phrase)).at("outlines").decode<List<Text>>()
+}
+
+test "a phrase that begins with punctuation may join the word before, but not in a longer one" {
+  stack = stack_of(`{"WAS":"was","H-PB":"{^-^}","PH*PBS":"{-^}"}`)
+  expect offered(stack, "-5") == ["H-PB/#A", "PH*PBS/#A"]
+  expect offered(stack, "was -5") == ["WAS/PH*PBS/#A"]
+  expect ask(stack, translate_request("WAS/H-PB/5")).at("text").text() == "was-5"
+}
+
 // ---- What check takes from its request.
 
 fn checked(stack: Stack, outline: Str, text: Str) -> CheckReply {
@@ -197,6 +216,13 @@ test "a hidden proposal shows the entry that it would overwrite, and no other" {
       + `"hidden_by":{"text":"Ms. Doe","dictionary":"case"}}`
 }
 
+test "a hidden proposal isn't checked for what it would capture once it's uncovered" {
+  stack = stack_of(`{"KAT":"cat","HROG":"log"}`, case: `{"KAT/HROG":"Katlog"}`)
+  expect reply_to(stack, check_request("KAT/HROG", "catalog").finish())
+    == `{"ok":true,"outline":"KAT/HROG","capture_count":0,"captures":[],`
+      + `"hidden_by":{"text":"Katlog","dictionary":"case"}}`
+}
+
 // ---- A capture's `instead`.
 
 // Returns the `instead` of the one capture, which has to be the proposed outline.
@@ -244,4 +270,18 @@ test "`instead` passes a waiting capital on if the captured strokes did" {
   quotes = `{"KW-GS":"{~|\"^}","KW*":"{\"^}"`
   expect instead_of(stack_of(quotes + `,"KW-RBGS":"{~|\"^}"}`), "KW-GS", "question") == "KW-RBGS"
   expect instead_of(stack_of(quotes + "}"), "KW-GS", "question") is none
+}
+
+test "strokes whose last entry would be cut can be their own `instead`" {
+  stack = stack_of(`{"KAT":"cat","HROG":"log","PWAOBG":"book","HROG/PWAOBG":"log book"}`)
+  (outline, text) = ("KAT/HROG/PWAOBG", "cat log book")
+  expect checked(stack, "KAT/HROG", "cat log").captures
+    == [CaptureReply { outline, before: text, after: text, instead: outline }]
+}
+
+test "an `instead`, or an outline from write, may form a longer entry with a neighbor" {
+  stack = stack_of(`{"KAT":"cat","KA*T":"cat","T":"it","KA*T/T":"kitty"}`)
+  expect instead_of(stack, "KAT", "Kat") == "KA*T"
+  expect offered(stack, "cat") == ["KAT", "KA*T"]
+  expect offered(stack, "cat it") == ["KAT/T"]
 }
