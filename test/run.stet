@@ -8,6 +8,28 @@ import settings
 import tasks
 import unix
 
+fn main() {
+  with_server(case_dictionary: `{}`, socket => {
+    expect_lookups_among_many_entries(socket)
+    expect_long_captures(socket)
+    expect_burst_answered_in_full(socket)
+    expect_largest_requests(socket)
+    expect_long_numbers(socket)
+    expect_lookups_to_pass_slow_searches(socket)
+
+    // This comes last since it rewrites the files, and to show that reloads survive all of that.
+    expect_edits_to_take_effect(socket)
+  })
+
+  with_server(case_dictionary: dictionary_with_commands(), socket => {
+    expect_long_phrase_through_commands(socket)
+    expect_long_runs_of_spaces(socket)
+
+    // This comes last so that the server is busy when it's told to stop.
+    expect_lookups_during_flood(socket)
+  })
+}
+
 const word_count = 4096
 const entry_count = 250_000
 
@@ -92,6 +114,35 @@ fn dictionary_with_commands() -> Text {
   json.encode(entries)
 }
 
+fn server_port() -> net.Port { settings.port("PORT") else panic("PORT isn't set") }
+
+fn connect() -> net.Socket {
+  :ok(socket) = Udp.connect("127.0.0.1", server_port()) else panic("no socket")
+  socket
+}
+
+// Writes all three dictionaries afresh, and runs the checks on a new server. It then has to stop
+// without finishing any searches that they left.
+fn with_server<E>(case_dictionary: Str, checks: fn(net.Socket) fails E) {
+  io.save("base.json", base_dictionary())
+  io.save("personal.json", personal_dictionary())
+  io.save("case.json", case_dictionary)
+  program = Env.get("PROGRAM") else panic("PROGRAM isn't set")
+  flags = "--port {server_port()} --base base.json --personal personal.json --case case.json"
+  command = exec.any_program(program, flags.words().map(word => Text(word)))
+  :started(server) = exec.start(command, exec.Start { output: :pipe, error: :inherit })
+    else panic("the server didn't start")
+  if Exec.stream(server, :output)?.next() is none { panic("the server didn't start") }
+
+  checks(connect())
+
+  // On Windows, :term is a kill.
+  stopped = exec.stop(server, :term, 10s)
+  if stopped is not :exited(0) and Process.system() is not :windows {
+    panic("the server didn't stop cleanly")
+  }
+}
+
 fn send(socket: net.Socket, take request: json.Writer) {
   if Udp.write(socket, request.finish()) is not :sent { panic("couldn't send a request") }
 }
@@ -134,6 +185,59 @@ fn check(outline: Str) -> json.Writer {
   json.object().text("op", "check").text("outline", outline).text("text", "new").put("limit", 500)
 }
 
+fn expect_lookups_among_many_entries(socket: net.Socket) {
+  expect_reply(socket, translate("TA/A"), `"text":"pair4096"`)
+  expect_reply(socket, write("w1 w0"), `"outlines":[]`)
+  expect_reply(socket, check("A/TA"), `"capture_count":4097,`)
+}
+
+// A proposal that replaces or cuts long texts is warned of, if the reply has room for them.
+fn expect_long_captures(socket: net.Socket) {
+  expect_reply(socket, check("SKWRUR"), `"capture_count":1,`)
+  for shape, (count, _, _) in long_texts {
+    expect_reply(socket, check("A/S{stroke(shape)}"), `"capture_count":` + "{count},")
+  }
+}
+
+fn expect_burst_answered_in_full(socket: net.Socket) {
+  for _ in 0..100 {
+    send(socket, write("common ".repeat(9) + "common", limit: 1))
+  }
+
+  for _ in 0..100 {
+    if not receive(socket).contains("AZ/".repeat(9)) { panic("a search in a burst failed") }
+  }
+}
+
+fn expect_largest_requests(socket: net.Socket) {
+  expect_reply(socket, translate("A/".repeat(1000) + "A"), `"complete":true`)
+  expect_reply(socket, translate("A/".repeat(32_700) + "A"), "too_large")
+  expect_reply(socket, write("common ".repeat(199) + "common"), "AZ/".repeat(199))
+  expect_reply(socket, write("many ".repeat(39) + "many", limit: 500), "too_large")
+  expect_reply(socket, check("A/".repeat(32_700) + "TA"), "too_costly")
+}
+
+fn expect_lookups_to_pass_slow_searches(socket: net.Socket) {
+  for count in [1, 9] {
+    for _ in 0..count {
+      send(socket, write("costly ".repeat(199) + "costly", limit: 500))
+    }
+
+    expect_reply(socket, translate("A"), `"text":"w0"`)
+    for _ in 0..count {
+      if not receive(socket).contains("too_costly") { panic("a slow search wasn't stopped") }
+    }
+  }
+}
+
+// This is the only check that changes a file.
+fn expect_edits_to_take_effect(socket: net.Socket) {
+  io.save("personal.json", `{"TA/A":"mine",` + personal_dictionary()[1..])
+  expect_reply_soon(socket, translate("TA/A"), `"text":"mine"`)
+  io.save("case.json", dictionary_with_commands())
+  expect_reply_soon(socket, translate("AD"), `"text":""`)
+}
+
 fn expect_long_phrase_through_commands(socket: net.Socket) {
   phrase = "{testimony} ".repeat(10).words().list().first_items(200).join(" ")
   send(socket, write(phrase))
@@ -172,8 +276,9 @@ fn count_waiting_replies(socket: net.Socket) -> Int {
 }
 
 // Sends more slow searches than the server can hold, and has another tool look things up meanwhile.
-fn expect_lookups_during_flood(socket: net.Socket, port: net.Port) {
-  :ok(flooder) = Udp.connect("127.0.0.1", port) else panic("no socket")
+// Most of them are still waiting when this returns.
+fn expect_lookups_during_flood(socket: net.Socket) {
+  flooder = connect()
   for _ in 0..150 {
     send(flooder, write("costly ".repeat(199) + "costly", limit: 500))
     expect_reply(socket, translate("A"), `"text":"w0"`)
@@ -182,82 +287,4 @@ fn expect_lookups_during_flood(socket: net.Socket, port: net.Port) {
   }
 
   if count_waiting_replies(flooder) > 150 { panic("the lookups waited for most of the searches") }
-}
-
-fn main() {
-  program = Env.get("PROGRAM") else panic("PROGRAM isn't set")
-  port = settings.port("PORT") else panic("PORT isn't set")
-  io.save("base.json", base_dictionary())
-  io.save("personal.json", personal_dictionary())
-  io.save("case.json", `{}`)
-  command = exec.any_program(program, [
-    "--port",
-    "{port}",
-    "--base",
-    "base.json",
-    "--personal",
-    "personal.json",
-    "--case",
-    "case.json",
-  ])
-  :started(server) = exec.start(command, exec.Start { output: :pipe, error: :inherit })
-    else panic("the server didn't start")
-  if Exec.stream(server, :output)?.next() is none { panic("the server didn't start") }
-  :ok(socket) = Udp.connect("127.0.0.1", port) else panic("no socket")
-
-  expect_reply(socket, translate("TA/A"), `"text":"pair4096"`)
-  expect_reply(socket, write("w1 w0"), `"outlines":[]`)
-  expect_reply(socket, check("A/TA"), `"capture_count":4097,`)
-
-  // She's warned before she replaces or cuts long texts, if the reply has room for them.
-  expect_reply(socket, check("SKWRUR"), `"capture_count":1,`)
-  for shape, (count, _, _) in long_texts {
-    expect_reply(socket, check("A/S{stroke(shape)}"), `"capture_count":` + "{count},")
-  }
-
-  // A burst of ordinary searches is answered in full.
-  for _ in 0..100 {
-    send(socket, write("common ".repeat(9) + "common", limit: 1))
-  }
-
-  for _ in 0..100 {
-    if not receive(socket).contains("AZ/".repeat(9)) { panic("a search in a burst failed") }
-  }
-
-  // The largest requests.
-  expect_reply(socket, translate("A/".repeat(1000) + "A"), `"complete":true`)
-  expect_reply(socket, translate("A/".repeat(32_700) + "A"), "too_large")
-  expect_reply(socket, write("common ".repeat(199) + "common"), "AZ/".repeat(199))
-  expect_reply(socket, write("many ".repeat(39) + "many", limit: 500), "too_large")
-  expect_reply(socket, check("A/".repeat(32_700) + "TA"), "too_costly")
-  expect_long_numbers(socket)
-
-  // A lookup doesn't wait for slow searches that were sent before it.
-  for count in [1, 9] {
-    for _ in 0..count {
-      send(socket, write("costly ".repeat(199) + "costly", limit: 500))
-    }
-
-    expect_reply(socket, translate("A"), `"text":"w0"`)
-    for _ in 0..count {
-      if not receive(socket).contains("too_costly") { panic("a slow search wasn't stopped") }
-    }
-  }
-
-  // It has survived those, and notices a new file.
-  io.save("personal.json", `{"TA/A":"mine",` + personal_dictionary()[1..])
-  expect_reply_soon(socket, translate("TA/A"), `"text":"mine"`)
-
-  io.save("case.json", dictionary_with_commands())
-  expect_reply_soon(socket, translate("AD"), `"text":""`)
-  expect_long_phrase_through_commands(socket)
-  expect_long_runs_of_spaces(socket)
-
-  expect_lookups_during_flood(socket, port)
-
-  // It stops without finishing the flood's searches. On Windows, :term is a kill.
-  stopped = exec.stop(server, :term, 10s)
-  if stopped is not :exited(0) and Process.system() is not :windows {
-    panic("the server didn't stop cleanly")
-  }
 }
