@@ -7,9 +7,9 @@ import io
 import net
 import serving
 import tasks
-import ./files { Active, Loaded, Source }
+import ./dictionary { Layer }
+import ./files { Active, DictionaryFile, Loaded, Reloader }
 import ./server
-import ./stack { Stack }
 
 // Only this machine may ask. A case dictionary is confidential, and on an open network a forged
 // sender could aim the large replies at someone else.
@@ -22,36 +22,29 @@ data Options is cli.Cli {
   case: cli.File?,      // the case dictionary, which overrides both
 }
 
-fn Options.sources(self) -> List<Source> {
-  var sources: List<Source> = [Source { layer: :base, path: @base.path() }]
-  if @personal is some(file) { sources.push(Source { layer: :personal, path: file.path() }) }
-  if @case is some(file) { sources.push(Source { layer: :case, path: file.path() }) }
-  sources
+fn Options.dictionary_files(self) -> List<DictionaryFile> {
+  [(Layer.base, some(@base)), (Layer.personal, @personal), (Layer.case, @case)].filter_map(
+    ((layer, given)) => given.map(file => DictionaryFile { layer, path: file.path() })
+  )
 }
 
 fn main() -> u8 {
   options = cli.read<Options>("steno", reject_repeats: true) catch e { return cli.report(e) }
-  var pipes = List<Source>(), sources = List<Source>()
-  for source in options.sources() {
-    if source.is_piped() { pipes.push(source) } else { sources.push(source) }
+  (stack, reloader) = files.load_at_startup(options.dictionary_files()) catch e {
+    return io.report(2, "steno: {e}")
   }
 
-  piped = files.load(pipes) catch e { return io.report(2, "steno: {e}") }
-  stack = files.load(sources, piped) catch e { return io.report(2, "steno: {e}") }
   _serving = serving.begin()
   socket = net.listen_udp(host, options.port) catch e { return io.report(1, "steno: {e}") }
   port = LocalPort.of_socket(socket) else panic("an open UDP socket has a port")
   Console.line("listening on 127.0.0.1:{port}")
   with Active = Loaded { stack } {
     was_told_to_stop =
-      tasks.cancel_when(() => server.serve(socket), () => reload_until_stopped(sources, piped))
+      tasks.cancel_when(() => server.serve(socket), () => reload_until_stopped(reloader))
     if was_told_to_stop { 0 } else { io.report(1, "steno: the socket failed") }
   }
 }
 
-fn reload_until_stopped(sources: [Source], piped: Stack) {
-  tasks.cancel_when(
-    () => files.follow_changes(sources, piped),
-    () => { _ = Signal.wait_for_term() },
-  )
+fn reload_until_stopped(reloader: Reloader) {
+  tasks.cancel_when(() => reloader.follow_changes(), () => { _ = Signal.wait_for_term() })
 }
