@@ -71,12 +71,18 @@ pub fn Dictionary.add(edit self, outline: [Stroke], text: Str) {
   }
 }
 
-// Adds the outline of each entry whose folded text is a prefix of this one.
-pub fn Dictionary.find_prefixes(self, folded: [u8], may_cut_word: Bool, edit found: Set<Outline>) {
-  for size in 0..opening_size { @find_prefix(folded, size, may_cut_word, edit found) }
+// Adds the outline of each entry whose folded text is a prefix of this one. With
+// `only_whole_words`, it skips those that are followed here by anything but a space.
+pub fn Dictionary.find_prefixes(
+  self,
+  folded: [u8],
+  only_whole_words: Bool,
+  edit found: Set<Outline>,
+) {
+  for size in 0..opening_size { @find_prefix(folded, size, only_whole_words, edit found) }
   opening = folded.be32(0) else return
   for size in @sizes_by_opening.get(opening) else [] {
-    @find_prefix(folded, size, may_cut_word, edit found)
+    @find_prefix(folded, size, only_whole_words, edit found)
   }
 }
 
@@ -84,13 +90,11 @@ fn Dictionary.find_prefix(
   self,
   folded: [u8],
   size: Size,
-  may_cut_word: Bool,
+  only_whole_words: Bool,
   edit found: Set<Outline>,
 ) {
-  if size > folded.size or (size < folded.size and folded[size] != ' ' and not may_cut_word) {
-    return
-  }
-
+  if size > folded.size { return }
+  if only_whole_words and size < folded.size and folded[size] != ' ' { return }
   found.extend(@by_folded_text.get(folded[..size]) else [])
 }
 

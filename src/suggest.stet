@@ -75,33 +75,33 @@ fn explore(stack: Stack, goal: Goal) -> List<Stop> {
   claim are_linked(stack, goal, result)
 
   var stops: List<Stop> = [Stop { progress: Progress { place: goal.start() } }]
-  var numbers = Map<Progress, Size>()
-  var candidates_by_place = Map<Size, List<Candidate>>(), done: Size = 0
+  var stop_indexes = Map<Progress, Size>()
+  var candidates_by_offset = Map<Size, List<Candidate>>(), done: Size = 0
   folded = goal.phrase.lower_ascii()
   while done < stops.size {
     // Each branch so far prints the phrase from its own stop to the next.
-    invariant are_linked(stack, goal, stops) and are_numbered(stops, numbers)
-    invariant every _, found in candidates_by_place { are_matches(stack, found) }
+    invariant are_linked(stack, goal, stops) and are_indexed(stops, stop_indexes)
+    invariant every _, found in candidates_by_offset { are_matches(stack, found) }
 
     progress = stops[done].progress
-    at = progress.place.at
-    if not candidates_by_place.has(at) {
-      candidates_by_place[at] = candidates(stack, folded.bytes[at..])
+    offset = progress.place.at
+    if not candidates_by_offset.has(offset) {
+      candidates_by_offset[offset] = candidates(stack, folded.bytes[offset..])
     }
 
-    here = candidates_by_place[at]
+    here = candidates_by_offset[offset]
     for candidate in here {
       next = goal.progress_after(progress, candidate.steps) else continue
       if next.follows_bare and is_dead_end(goal, next, here) { continue }
       spec place = next.place
-      to = numbers.get_or_insert(next, stops.size)
+      to = stop_indexes.get_or_insert(next, stops.size)
       if to == stops.size { stops.push(Stop { progress: next }) }
       for first in candidate.outlines {
         invariant done < stops.size
           and stops[0].progress == Progress { place: goal.start() }
           and stops[done].progress == progress
         invariant to < stops.size and stops[to].progress.place == place
-        invariant are_linked(stack, goal, stops) and are_numbered(stops, numbers)
+        invariant are_linked(stack, goal, stops) and are_indexed(stops, stop_indexes)
 
         prove entry_leads(stack, goal, progress.place, first.value, place)
         stops[to].preceding.add(first.value[first.size - 1])
@@ -124,22 +124,33 @@ fn is_dead_end(goal: Goal, progress: Progress, following: [Candidate]) -> Bool {
 // An entry's text or a number, and every outline that has it.
 data Candidate { steps: List<Step>, outlines: List<Frozen<Outline>> }
 
-// Returns whatever could print the start of this text, or what follows a space there.
+// Returns whatever could print the start of this text, which is in lower case.
 fn candidates(stack: Stack, folded: [u8]) -> List<Candidate> {
   claim are_matches(stack, result)
 
-  entry_candidates(stack, folded) + number_candidates(stack, folded.strip_prefix(" ") else folded)
+  // A space may be a candidate's own, or the one that formatting puts in front of it.
+  var texts: List<[u8]> = [folded]
+  if folded.strip_prefix(" ") is some(rest) { texts.push(rest) }
+  entry_candidates(stack, texts) + number_candidates(stack, texts)
 }
 
-fn entry_candidates(stack: Stack, folded: [u8]) -> List<Candidate> {
-  claim are_visible(stack, result)
+// Whether an entry is only worth trying where it ends at a space, or at the end of the phrase.
+//
+// Only a command can join anything to an entry's text, since digits just join glued parts. So if no
+// dictionary has one, whatever comes next gets a space, and an entry that ends inside a word leads
+// nowhere. It has to be all of them, since a suffix in one can join a word in another.
+fn has_only_whole_words(stack: Stack) -> Bool {
+  not stack.dictionaries.any(dictionary => dictionary.has_commands)
+}
 
-  may_cut_word = stack.dictionaries.any(dictionary => dictionary.has_commands)
+fn entry_candidates(stack: Stack, texts: [[u8]]) -> List<Candidate> {
+  claim are_matches(stack, result)
+
+  only_whole_words = has_only_whole_words(stack)
   var outlines = Set<Outline>()
   for dictionary in stack.dictionaries {
-    dictionary.find_prefixes(folded, may_cut_word, edit outlines)
-    if folded.strip_prefix(" ") is some(word) {
-      dictionary.find_prefixes(word, may_cut_word, edit outlines)
+    for text in texts {
+      dictionary.find_prefixes(text, only_whole_words, edit outlines)
     }
   }
 
@@ -160,10 +171,10 @@ fn entry_candidates(stack: Stack, folded: [u8]) -> List<Candidate> {
 }
 
 // A number stroke that has an entry is found by that entry's text, if at all.
-fn number_candidates(stack: Stack, text: [u8]) -> List<Candidate> {
+fn number_candidates(stack: Stack, texts: [[u8]]) -> List<Candidate> {
   claim are_matches(stack, result)
 
-  number_strokes_at(text).filter_map(stroke => {
+  texts.flat_map(text => number_strokes_at(text)).filter_map(stroke => {
     outline: Outline = [stroke]
     if stack.has(outline) { return none }
     digits = digits_of(stroke) else panic("a number stroke has digits")

@@ -70,6 +70,14 @@ test "a suffix in one dictionary joins a word in another that has no commands" {
   expect offered(stack_of(`{"WAUBG":"walk"}`, case: `{"-G":"{^ing}"}`), "walking") == ["WAUBG/-G"]
 }
 
+test "skipping entries that end inside a word loses nothing, where there are no commands" {
+  base = `{"S":"a","T":"a1","K":"1","P":"a ","W":" a","H":""}`
+  (skipping, thorough) = (stack_of(base), stack_of(base, case: `{"-Z":"{^z}"}`))
+  expect has_only_whole_words(skipping) and not has_only_whole_words(thorough)
+  phrase = List.filled_by(4, _ => each("", " ", "a", "1")).join("")
+  expect offered(skipping, phrase, limit: 500) == offered(thorough, phrase, limit: 500)
+}
+
 test "text that isn't ASCII is matched whole, and keeps its case" {
   stack = stack_of(`{"KAF":"caf","E":"{^é}","TE":"été","KPA":"{-|}"}`)
   expect offered(stack, "Café été") == ["KPA/KAF/E/TE"]

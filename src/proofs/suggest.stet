@@ -1,14 +1,6 @@
 // Why each way that the search finds writes its part of the phrase.
 part of suggest
 
-spec fn are_visible(stack: Stack, found: [Candidate]) -> Bool {
-  every candidate in found {
-    every outline in candidate.outlines {
-      stack.lookup(outline.value) is some(entry) and steps_of(entry.text) == candidate.steps
-    }
-  }
-}
-
 spec fn are_matches(stack: Stack, found: [Candidate]) -> Bool {
   every candidate in found {
     every outline in candidate.outlines { reads_as(stack, outline.value, candidate.steps) }
@@ -21,8 +13,8 @@ spec fn reads_as(stack: Stack, outline: Outline, steps: [Step]) -> Bool {
   stack.matches(outline) and stack.steps_for(outline) == steps
 }
 
-spec fn are_numbered(stops: [Stop], numbers: Map<Progress, Size>) -> Bool {
-  every progress, number in numbers { number < stops.size and stops[number].progress == progress }
+spec fn are_indexed(stops: [Stop], indexes: Map<Progress, Size>) -> Bool {
+  every progress, index in indexes { index < stops.size and stops[index].progress == progress }
 }
 
 // Whether the outline's visible entry, or its number, leads from one place to the other.
