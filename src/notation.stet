@@ -105,3 +105,12 @@ pub proof fn outline_reads_back(written: Str, outline: [Stroke]) {
     same_keys(stroke, other)
   }
 }
+
+// The same, for a proof that only knows that some outline is written this way.
+pub proof fn has_one_reading(written: Str) {
+  claim every outline: Outline {
+    if spells_outline(written, outline) { parse_outline(written) == outline }
+  } by {
+    outline_reads_back(written, outline)
+  }
+}

@@ -6,7 +6,7 @@ import ./dictionary { Layer }
 import ./format { alike_between, are_alike, at_start, printed }
 import ./goal { Goal, stand_ins_are_alike }
 import ./stack { Entry, Stack }
-import ./stroke { Outline, outline_reads_back, parse_outline, spell, spells_outline }
+import ./stroke { Outline, has_one_reading, parse_outline, spell, spells_outline }
 import ./suggest { suggest, writes }
 import ./translate { Translation, is_readable, meaning, translate }
 
@@ -100,15 +100,11 @@ pub fn is_search(datagram: [u8]) -> Bool {
   }
 }
 
-// Starts a reply, with the request's id if it has one that can be read.
-fn begin_reply(datagram: [u8], is_ok: Bool) -> json.Writer {
+// The reply has the request's id, if it has one that can be read.
+pub fn refusal(datagram: [u8], code: ErrorCode, message: Str) -> Text {
   id = parse_leniently(datagram).at("id").as_int() catch _ { none }
   reply = if id is some(number) { json.object().put("id", number) } else { json.object() }
-  reply.put("ok", is_ok)
-}
-
-pub fn refusal(datagram: [u8], code: ErrorCode, message: Str) -> Text {
-  begin_reply(datagram, false)
+  reply.put("ok", false)
     .text("error", code.name)
     .text("message", message.first_bytes(max_message_size))
     .finish()
@@ -131,11 +127,7 @@ pub proof fn offers_translate_back(stack: Stack, written: Str, goal: Goal) {
   claim translate(stack, parse_outline(written)).is_complete
   claim translate(stack, parse_outline(written)).text == goal.phrase
 
-  prove every outline: Outline {
-    if spells_outline(written, outline) { parse_outline(written) == outline }
-  } by {
-    outline_reads_back(written, outline)
-  }
+  has_one_reading(written)
 }
 
 pub fn reply_to(stack: Stack, datagram: [u8]) -> Text {
@@ -269,11 +261,7 @@ pub proof fn insteads_read_as_before(
   claim back.is_complete and back.text.bytes == printed(at_start, captured)
   claim printed(at_start, left + back.steps + right) == printed(at_start, left + captured + right)
 
-  prove every outline: Outline {
-    if spells_outline(written, outline) { parse_outline(written) == outline }
-  } by {
-    outline_reads_back(written, outline)
-  }
+  has_one_reading(written)
 
   alike_between(left, back.steps, captured, right)
 }

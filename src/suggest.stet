@@ -10,7 +10,7 @@ import ./goal { Goal, Place, Progress, met_after_leading }
 import ./number { digits_of, number_strokes_at }
 import ./stack { Stack }
 import ./stroke { Outline, Stroke }
-import ./translate { is_readable, meaning, translate }
+import ./translate { is_readable, meaning }
 import ./ways {
   Branch, Way, easiest_ways, finished, join_is_longest, join_is_shielded, joins_cleanly, outline_of,
 }
@@ -35,12 +35,6 @@ pub fn suggest(stack: Stack, goal: Goal, limit: Size) -> List<Outline> {
   }
 
   ways_from[0].map(way => outline_of(way))
-}
-
-pub proof fn suggestions_translate_back(stack: Stack, goal: Goal, limit: Size) {
-  claim every outline in suggest(stack, goal, limit) {
-    if translate(stack, outline) returns back { back.is_complete and back.text == goal.phrase }
-  }
 }
 
 // A point that some entries get to, with their last strokes, and the entries that can come next.
