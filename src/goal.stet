@@ -6,6 +6,7 @@ import ./format {
   Flow, Formatted, Gap, after_word, are_alike, at_start, cased, flow_after, format, formats_in_turn,
   printed, step_flow,
 }
+import ./punctuation { ends_with_punctuation, starts_with_punctuation }
 
 // An `instead` has to match `readings`, which has what the captured strokes gave after each flow.
 // With none, the words on either side are left alone, apart from what punctuation may do.
@@ -31,19 +32,6 @@ pub fn Goal.in_place_of(captured: [Step]) -> Goal {
   }
 
   Goal { phrase: readings[at_start].text, readings }
-}
-
-fn is_ascii_mark(byte: u8?) -> Bool { byte is some('!'..='/' | ':'..='@' | '['..='`' | '{'..='~') }
-
-// The opening quotes are left out, so that they never join the word before.
-const other_marks: List<Text> = ["”", "’", "–", "—", "…"]
-
-pub fn starts_with_punctuation(phrase: Str) -> Bool {
-  is_ascii_mark(phrase.bytes.first()) or other_marks.any(mark => phrase.starts_with(mark))
-}
-
-pub fn ends_with_punctuation(phrase: Str) -> Bool {
-  is_ascii_mark(phrase.bytes.last()) or other_marks.any(mark => phrase.ends_with(mark))
 }
 
 fn Goal.allows_start(self, has_space_before: Bool) -> Bool {
