@@ -5,7 +5,7 @@ fn Goal.accepts(self, entries: Str) -> Bool {
 }
 
 fn Goal.accepts_steps(self, entries: [List<Step>]) -> Bool {
-  var progress = Progress { place: @start() }
+  var progress = Progress { state: @start() }
   for entry in entries {
     next = @progress_after(progress, entry) else return false
     if next.rank() <= progress.rank() { panic("an entry made no progress") }

@@ -6,7 +6,7 @@
 part proofs/suggest
 
 import ./commands { Step, steps_of }
-import ./goal { Goal, Place, Progress, met_after_leading }
+import ./goal { Goal, Progress, State, met_after_leading }
 import ./number { digits_of, number_strokes_at }
 import ./stack { Stack }
 import ./stroke { Outline, Stroke }
@@ -65,10 +65,10 @@ fn ways_from_stop(
 
 // Returns every stop. The first is the start of the phrase.
 fn explore(stack: Stack, goal: Goal) -> List<Stop> {
-  claim not result.is_empty() and result[0].progress == Progress { place: goal.start() }
+  claim not result.is_empty() and result[0].progress == Progress { state: goal.start() }
   claim are_linked(stack, goal, result)
 
-  var stops: List<Stop> = [Stop { progress: Progress { place: goal.start() } }]
+  var stops: List<Stop> = [Stop { progress: Progress { state: goal.start() } }]
   var stop_indexes = Map<Progress, Size>()
   var candidates_by_offset = Map<Size, List<Candidate>>(), done: Size = 0
   folded = goal.phrase.lower_ascii()
@@ -78,7 +78,7 @@ fn explore(stack: Stack, goal: Goal) -> List<Stop> {
     invariant every _, found in candidates_by_offset { are_matches(stack, found) }
 
     progress = stops[done].progress
-    offset = progress.place.at
+    offset = progress.state.place.cursor.at
     if not candidates_by_offset.has(offset) {
       candidates_by_offset[offset] = candidates(stack, folded.bytes[offset..])
     }
@@ -87,17 +87,17 @@ fn explore(stack: Stack, goal: Goal) -> List<Stop> {
     for candidate in here {
       next = goal.progress_after(progress, candidate.steps) else continue
       if next.follows_bare and is_dead_end(goal, next, here) { continue }
-      spec place = next.place
+      spec state = next.state
       to = stop_indexes.get_or_insert(next, stops.size)
       if to == stops.size { stops.push(Stop { progress: next }) }
       for first in candidate.outlines {
         invariant done < stops.size
-          and stops[0].progress == Progress { place: goal.start() }
+          and stops[0].progress == Progress { state: goal.start() }
           and stops[done].progress == progress
-        invariant to < stops.size and stops[to].progress.place == place
+        invariant to < stops.size and stops[to].progress.state == state
         invariant are_linked(stack, goal, stops) and are_indexed(stops, stop_indexes)
 
-        prove entry_leads(stack, goal, progress.place, first.value, place)
+        prove entry_leads(stack, goal, progress.state, first.value, state)
         stops[to].preceding.add(first.value[first.size - 1])
         stops[done].branches.push(Branch { first, to })
       }

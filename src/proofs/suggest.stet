@@ -17,15 +17,15 @@ spec fn are_indexed(stops: [Stop], indexes: Map<Progress, Size>) -> Bool {
   every progress, index in indexes { index < stops.size and stops[index].progress == progress }
 }
 
-// Whether the outline's visible entry, or its number, leads from one place to the other.
-spec fn entry_leads(stack: Stack, goal: Goal, from: Place, outline: Outline, to: Place) -> Bool {
+// Whether the outline's visible entry, or its number, leads from one state to the other.
+spec fn entry_leads(stack: Stack, goal: Goal, from: State, outline: Outline, to: State) -> Bool {
   opaque
 
   stack.matches(outline) and goal.leads(from, stack.steps_for(outline), to)
 }
 
 spec fn is_link(stack: Stack, goal: Goal, from: Stop, first: Outline, to: Stop) -> Bool {
-  entry_leads(stack, goal, from.progress.place, first, to.progress.place)
+  entry_leads(stack, goal, from.progress.state, first, to.progress.state)
     and first.last() is some(last)
     and to.preceding.has(last)
 }
@@ -44,7 +44,7 @@ spec fn is_way_from(stack: Stack, goal: Goal, stop: Stop, way: Way) -> Bool {
     and every outline: Outline {
       if outline == way.strokes() {
         is_readable(stack, outline)
-          and goal.is_met_from(stop.progress.place, meaning(stack, outline))
+          and goal.is_met_from(stop.progress.state, meaning(stack, outline))
       }
     }
 }
@@ -75,12 +75,12 @@ proof fn outline_along_link(
     outline == first + rest.strokes()
 
   claim is_readable(stack, outline)
-    and goal.is_met_from(from.progress.place, meaning(stack, outline))
+    and goal.is_met_from(from.progress.state, meaning(stack, outline))
 
   join_is_longest(stack, from.preceding, first, to.preceding, rest, exposed, outline)
   ending: Outline = outline[first.size..]
   steps = stack.steps_for(first)
-  met_after_leading(goal, from.progress.place, steps, to.progress.place, meaning(stack, ending))
+  met_after_leading(goal, from.progress.state, steps, to.progress.state, meaning(stack, ending))
 }
 
 proof fn way_along_link(
@@ -102,7 +102,7 @@ proof fn way_along_link(
   join_is_shielded(stack, from.preceding, first, to.preceding, rest, way)
   prove every outline: Outline {
     if outline == way.strokes() {
-      is_readable(stack, outline) and goal.is_met_from(from.progress.place, meaning(stack, outline))
+      is_readable(stack, outline) and goal.is_met_from(from.progress.state, meaning(stack, outline))
     }
   } by {
     outline_along_link(stack, goal, from, first, to, rest, way.exposed, outline)
