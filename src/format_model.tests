@@ -1,7 +1,7 @@
 // Compares formatting with the slow models in models/, on random dictionaries with commands.
 import random
 import ./check { Proposal }
-import ./goal { Goal }
+import ./instead { InsteadGoal }
 import ./models/formatting { can_differ, entries_of, typeset, typeset_outline }
 import ./models/offers { instead_outlines, max_phrase_size, write_outlines }
 import ./models/rows {
@@ -12,6 +12,7 @@ import ./requests { ask }
 import ./stroke { parse_outline }
 import ./suggest { suggest }
 import ./translate { translate }
+import ./write { WriteGoal }
 
 const texts: List<Text> = [
   "a",
@@ -113,7 +114,7 @@ test "with commands, the suggestions are the easiest of all the outlines that ma
     phrase = typeset(drawn).first_bytes(max_phrase_size)
     working = write_outlines(rows, phrase)
     for limit in [1, 2, 500] {
-      expect suggest(stack, Goal { phrase }, limit) == working.first_items(limit)
+      expect suggest(stack, WriteGoal { text: phrase }, limit) == working.first_items(limit)
     }
   }
 }
@@ -128,7 +129,7 @@ test "for captured strokes, the suggestions are the easiest that no neighbors ca
     captured = List.filled_by(1 + rng.below(3), _ => rows[rng.below(rows.size)])
     before = translate(stack, captured.flat_map(row => row.outline))
     if before.text.size > max_phrase_size { continue }
-    expect suggest(stack, Goal.in_place_of(before.steps), 500)
+    expect suggest(stack, InsteadGoal(before.steps), 500)
       == instead_outlines(rows, captured.map(row => row.text)).first_items(500)
   }
 }

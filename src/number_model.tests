@@ -1,7 +1,6 @@
 // Compares number strokes with the slow models, on random dictionaries whose entries often take
 // them. To the models, a number stroke with no entry is one more row, whose text is `{&digits}`.
 import random
-import ./goal { Goal }
 import ./models/formatting { entries_of, typeset, typeset_outline }
 import ./models/offers { instead_outlines, max_phrase_size, write_outlines }
 import ./models/rows {
@@ -12,6 +11,7 @@ import ./requests { ask }
 import ./stroke { parse_outline }
 import ./suggest { suggest }
 import ./translate { Piece, translate }
+import ./write { WriteGoal }
 
 // The first is the only one that isn't a number stroke.
 const strokes_with_bar = strokes_spelled("#K/#S/#T/#ST")
@@ -75,7 +75,7 @@ test "with numbers, the suggestions are the easiest of all the outlines that may
     phrase = typeset(drawn).first_bytes(max_phrase_size)
     working = write_outlines(model, phrase)
     for limit in [1, 2, 500] {
-      expect suggest(stack, Goal { phrase }, limit) == working.first_items(limit)
+      expect suggest(stack, WriteGoal { text: phrase }, limit) == working.first_items(limit)
     }
   }
 }

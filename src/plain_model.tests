@@ -3,7 +3,6 @@
 // commands, and format_model.tests has those that do.
 import random
 import ./check { Proposal }
-import ./goal { Goal }
 import ./models/rows {
   Row, easiest_first, every_outline, pieces_of, random_row, random_rows, reading, stack_from, steno,
   with_row,
@@ -13,6 +12,7 @@ import ./stack { Stack }
 import ./stroke { Outline, Stroke, parse_outline }
 import ./suggest { suggest }
 import ./translate { Piece, translate }
+import ./write { WriteGoal }
 
 const texts: List<Text> = ["a", "a", "b", "b", "a b", "b a", "a a", ""]
 const phrases: List<Text> = ["a", "a b", "a  b", "b a a", "a a a", "a b a b", "b b a a b"]
@@ -65,7 +65,7 @@ test "the suggestions are the easiest of all the outlines that work" (seed: u32)
   for phrase in phrases {
     working = outlines_that_read_back(rows, phrase)
     for limit in [1, 2, 500] {
-      expect suggest(stack, Goal { phrase }, limit) == working.first_items(limit)
+      expect suggest(stack, WriteGoal { text: phrase }, limit) == working.first_items(limit)
     }
   }
 }

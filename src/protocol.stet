@@ -4,11 +4,12 @@ import ./check { Capture, Proposal }
 import ./commands { Step }
 import ./dictionary { Layer }
 import ./format { alike_between, are_alike, at_start, printed }
-import ./goal { Goal, stand_ins_are_alike }
+import ./instead { InsteadGoal, insteads_are_alike }
 import ./stack { Entry, Stack }
 import ./stroke { Outline, has_one_reading, parse_outline, spell, spells_outline }
 import ./suggest { suggest, writes }
 import ./translate { Translation, is_readable, meaning, translate }
+import ./write { WriteGoal }
 
 // The most that UDP carries over IPv4.
 pub const max_datagram_size = 65_507
@@ -115,17 +116,17 @@ fn too_large(datagram: [u8]) -> Text {
 }
 
 // Whether an outline, as it's written in a reply, writes the phrase as the goal asks.
-pub spec fn reads_back(stack: Stack, written: [u8], goal: Goal) -> Bool {
+pub spec fn reads_back(stack: Stack, written: [u8], goal: WriteGoal) -> Bool {
   any outline: Outline {
     spells_outline(written, outline) and writes(stack, outline, goal)
   }
 }
 
-pub proof fn offers_translate_back(stack: Stack, written: Str, goal: Goal) {
+pub proof fn offers_translate_back(stack: Stack, written: Str, goal: WriteGoal) {
   require reads_back(stack, written, goal)
 
   claim translate(stack, parse_outline(written)).is_complete
-  claim translate(stack, parse_outline(written)).text == goal.phrase
+  claim translate(stack, parse_outline(written)).text == goal.text
 
   has_one_reading(written)
 }
@@ -197,9 +198,11 @@ fn answer_translate(stack: Stack, query: OutlineQuery) -> TranslateReply {
 }
 
 fn answer_write(stack: Stack, query: PhraseQuery) -> WriteReply {
-  claim every written in result.outlines { reads_back(stack, written, Goal { phrase: query.text }) }
+  claim every written in result.outlines {
+    reads_back(stack, written, WriteGoal { text: query.text })
+  }
 
-  outlines = suggest(stack, Goal { phrase: query.text }, query.limit)
+  outlines = suggest(stack, WriteGoal { text: query.text }, query.limit)
   WriteReply { id: query.id, outlines: outlines.map(outline => spell(outline)) }
 }
 
@@ -299,9 +302,9 @@ fn capture_reply(changed: Stack, capture: Capture) -> CaptureReply {
 fn easiest_stand_in(stack: Stack, captured: [Step]) -> Text? {
   claim if result is some(written) { reads_like(stack, written, captured) }
 
-  goal = Goal.in_place_of(captured)
+  goal = InsteadGoal(captured)
   easiest = try suggest(stack, goal, 1).first()
-  proof stand_ins_are_alike(goal, captured, meaning(stack, easiest))
+  proof insteads_are_alike(goal, captured, meaning(stack, easiest))
   spell(easiest)
 }
 

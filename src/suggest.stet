@@ -6,8 +6,9 @@
 part proofs/suggest
 
 import ./commands { Step, steps_of }
-import ./goal { Goal, Progress, State, met_after_leading }
+import ./goal { Goal, Rest, met_after_leading }
 import ./number { digits_of, number_strokes_at }
+import ./progress { Progress }
 import ./stack { Stack }
 import ./stroke { Outline, Stroke }
 import ./translate { is_readable, meaning }
@@ -15,14 +16,14 @@ import ./ways {
   Branch, Way, easiest_ways, finished, join_is_longest, join_is_shielded, joins_cleanly, outline_of,
 }
 
-pub spec fn writes(stack: Stack, outline: [Stroke], goal: Goal) -> Bool {
+pub spec fn writes<G: Goal>(stack: Stack, outline: [Stroke], goal: G) -> Bool {
   not outline.is_empty()
     and is_readable(stack, outline)
     and goal.is_met_from(goal.start(), meaning(stack, outline))
 }
 
-// Returns the easiest `limit` ways to write the goal's phrase, easiest first.
-pub fn suggest(stack: Stack, goal: Goal, limit: Size) -> List<Outline> {
+// Returns the easiest `limit` outlines that meet the goal, easiest first.
+pub fn suggest<G: Goal>(stack: Stack, goal: G, limit: Size) -> List<Outline> {
   claim every outline in result { writes(stack, outline, goal) }
 
   stops = explore(stack, goal)
@@ -38,12 +39,16 @@ pub fn suggest(stack: Stack, goal: Goal, limit: Size) -> List<Outline> {
 }
 
 // A point that some entries get to, with their last strokes, and the entries that can come next.
-data Stop { progress: Progress, preceding: Set<Stroke> = Set(), branches: List<Branch> = [] }
+data Stop<G: Goal> {
+  progress: Progress<G>,
+  preceding: Set<Stroke> = Set(),
+  branches: List<Branch> = [],
+}
 
-fn ways_from_stop(
+fn ways_from_stop<G: Goal>(
   stack: Stack,
-  goal: Goal,
-  stops: [Stop],
+  goal: G,
+  stops: [Stop<G>],
   at: Size,
   ways_from: [List<Frozen<Way>>],
   limit: Size,
@@ -54,7 +59,7 @@ fn ways_from_stop(
   claim every way in result { is_way_from(stack, goal, stops[at], way.value) }
 
   Stop { progress, preceding, branches } = stops[at]
-  if goal.is_reached(progress) { return [finished()] }
+  if progress.reaches(goal) { return [finished()] }
   ways = easiest_ways(stack, preceding, branches, ways_from, limit)
   prove every way in ways { is_way_from(stack, goal, stops[at], way.value) } by {
     way_along_branch(stack, goal, stops, at, ways_from, way.value)
@@ -64,35 +69,35 @@ fn ways_from_stop(
 }
 
 // Returns every stop. The first is the start of the phrase.
-fn explore(stack: Stack, goal: Goal) -> List<Stop> {
-  claim not result.is_empty() and result[0].progress == Progress { state: goal.start() }
+fn explore<G: Goal>(stack: Stack, goal: G) -> List<Stop<G>> {
+  claim not result.is_empty() and result[0].progress == Progress<G> { state: goal.start() }
   claim are_linked(stack, goal, result)
 
-  var stops: List<Stop> = [Stop { progress: Progress { state: goal.start() } }]
-  var stop_indexes = Map<Progress, Size>()
+  var stops: List<Stop<G>> = [Stop<G> { progress: Progress<G> { state: goal.start() } }]
+  var stop_indexes = Map<Progress<G>, Size>()
   var candidates_by_offset = Map<Size, List<Candidate>>(), done: Size = 0
-  folded = goal.phrase.lower_ascii()
+  folded = goal.phrase().lower_ascii()
   while done < stops.size {
     // Each branch so far prints the phrase from its own stop to the next.
     invariant are_linked(stack, goal, stops) and are_indexed(stops, stop_indexes)
     invariant every _, found in candidates_by_offset { are_matches(stack, found) }
 
     progress = stops[done].progress
-    offset = progress.state.place.cursor.at
+    offset = progress.place().cursor.at
     if not candidates_by_offset.has(offset) {
       candidates_by_offset[offset] = candidates(stack, folded.bytes[offset..])
     }
 
     here = candidates_by_offset[offset]
     for candidate in here {
-      next = goal.progress_after(progress, candidate.steps) else continue
+      next = progress.after(goal, candidate.steps) else continue
       if next.follows_bare and is_dead_end(goal, next, here) { continue }
       spec state = next.state
       to = stop_indexes.get_or_insert(next, stops.size)
-      if to == stops.size { stops.push(Stop { progress: next }) }
+      if to == stops.size { stops.push(Stop<G> { progress: next }) }
       for first in candidate.outlines {
         invariant done < stops.size
-          and stops[0].progress == Progress { state: goal.start() }
+          and stops[0].progress == Progress<G> { state: goal.start() }
           and stops[done].progress == progress
         invariant to < stops.size and stops[to].progress.state == state
         invariant are_linked(stack, goal, stops) and are_indexed(stops, stop_indexes)
@@ -110,9 +115,9 @@ fn explore(stack: Stack, goal: Goal) -> List<Stop> {
 }
 
 // A bare entry can be tried almost anywhere and is seldom needed, so this saves most of the stops.
-fn is_dead_end(goal: Goal, progress: Progress, following: [Candidate]) -> Bool {
-  not goal.is_reached(progress)
-    and following.all(candidate => goal.progress_after(progress, candidate.steps) is none)
+fn is_dead_end<G: Goal>(goal: G, progress: Progress<G>, following: [Candidate]) -> Bool {
+  not progress.reaches(goal)
+    and following.all(candidate => progress.after(goal, candidate.steps) is none)
 }
 
 // An entry's text or a number, and every outline that has it.

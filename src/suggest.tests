@@ -1,8 +1,9 @@
 import ./helpers { stack_of, with_commands, with_exhibits }
 import ./stroke { spell }
+import ./write { WriteGoal }
 
 fn offered(stack: Stack, phrase: Str, limit: Size = 10) -> List<Text> {
-  suggest(stack, Goal { phrase }, limit).map(outline => spell(outline))
+  suggest(stack, WriteGoal { text: phrase }, limit).map(outline => spell(outline))
 }
 
 test "the fewest strokes come first, and then the fewest keys" {

@@ -13,24 +13,36 @@ spec fn reads_as(stack: Stack, outline: Outline, steps: [Step]) -> Bool {
   stack.matches(outline) and stack.steps_for(outline) == steps
 }
 
-spec fn are_indexed(stops: [Stop], indexes: Map<Progress, Size>) -> Bool {
+spec fn are_indexed<G: Goal>(stops: [Stop<G>], indexes: Map<Progress<G>, Size>) -> Bool {
   every progress, index in indexes { index < stops.size and stops[index].progress == progress }
 }
 
 // Whether the outline's visible entry, or its number, leads from one state to the other.
-spec fn entry_leads(stack: Stack, goal: Goal, from: State, outline: Outline, to: State) -> Bool {
+spec fn entry_leads<G: Goal>(
+  stack: Stack,
+  goal: G,
+  from: G.State,
+  outline: Outline,
+  to: G.State,
+) -> Bool {
   opaque
 
   stack.matches(outline) and goal.leads(from, stack.steps_for(outline), to)
 }
 
-spec fn is_link(stack: Stack, goal: Goal, from: Stop, first: Outline, to: Stop) -> Bool {
+spec fn is_link<G: Goal>(
+  stack: Stack,
+  goal: G,
+  from: Stop<G>,
+  first: Outline,
+  to: Stop<G>,
+) -> Bool {
   entry_leads(stack, goal, from.progress.state, first, to.progress.state)
     and first.last() is some(last)
     and to.preceding.has(last)
 }
 
-spec fn are_linked(stack: Stack, goal: Goal, stops: [Stop]) -> Bool {
+spec fn are_linked<G: Goal>(stack: Stack, goal: G, stops: [Stop<G>]) -> Bool {
   every stop in stops {
     every branch in stop.branches {
       branch.to < stops.size and is_link(stack, goal, stop, branch.first.value, stops[branch.to])
@@ -38,7 +50,7 @@ spec fn are_linked(stack: Stack, goal: Goal, stops: [Stop]) -> Bool {
   }
 }
 
-spec fn is_way_from(stack: Stack, goal: Goal, stop: Stop, way: Way) -> Bool {
+spec fn is_way_from<G: Goal>(stack: Stack, goal: G, stop: Stop<G>, way: Way) -> Bool {
   way.is_shielded(stack, stop.preceding)
     and (stop.progress.has_begun() or not way.strokes().is_empty())
     and every outline: Outline {
@@ -49,10 +61,10 @@ spec fn is_way_from(stack: Stack, goal: Goal, stop: Stop, way: Way) -> Bool {
     }
 }
 
-spec fn are_ways_from(
+spec fn are_ways_from<G: Goal>(
   stack: Stack,
-  goal: Goal,
-  stops: [Stop],
+  goal: G,
+  stops: [Stop<G>],
   ways_from: [List<Frozen<Way>>],
 ) -> Bool {
   ways_from.size == stops.size and every at, ways in ways_from {
@@ -60,12 +72,12 @@ spec fn are_ways_from(
   }
 }
 
-proof fn outline_along_link(
+proof fn outline_along_link<G: Goal>(
   stack: Stack,
-  goal: Goal,
-  from: Stop,
+  goal: G,
+  from: Stop<G>,
   first: Outline,
-  to: Stop,
+  to: Stop<G>,
   rest: Way,
   exposed: Outline,
   outline: Outline,
@@ -80,15 +92,17 @@ proof fn outline_along_link(
   join_is_longest(stack, from.preceding, first, to.preceding, rest, exposed, outline)
   ending: Outline = outline[first.size..]
   steps = stack.steps_for(first)
-  met_after_leading(goal, from.progress.state, steps, to.progress.state, meaning(stack, ending))
+  met_after_leading(goal, from.progress.state, steps, to.progress.state, Rest {
+    steps: meaning(stack, ending),
+  })
 }
 
-proof fn way_along_link(
+proof fn way_along_link<G: Goal>(
   stack: Stack,
-  goal: Goal,
-  from: Stop,
+  goal: G,
+  from: Stop<G>,
   first: Outline,
-  to: Stop,
+  to: Stop<G>,
   rest: Way,
   way: Way,
 ) {
@@ -109,10 +123,10 @@ proof fn way_along_link(
   }
 }
 
-proof fn way_along_branch(
+proof fn way_along_branch<G: Goal>(
   stack: Stack,
-  goal: Goal,
-  stops: [Stop],
+  goal: G,
+  stops: [Stop<G>],
   at: Size,
   ways_from: [List<Frozen<Way>>],
   way: Way,
