@@ -1,5 +1,5 @@
-// The goal for a capture's `instead`: to read just as the captured strokes did, whatever is written
-// on either side.
+// A capture's `instead`: an outline that reads just as the captured strokes did, whatever is
+// written on either side.
 //
 // Earlier text can only affect an outline through the flow that it leaves. So the outline has to
 // match the captured strokes' reading after each flow, and a track follows it through each.
@@ -7,11 +7,52 @@ part proofs/instead
 
 import ./commands { Casing, Step }
 import ./format {
-  Flow, Formatted, Gap, after_word, are_alike, at_start, flow_after, format, formats_in_turn,
-  printed,
+  Flow, Formatted, Gap, after_word, alike_between, are_alike, at_start, flow_after, format,
+  formats_in_turn, printed,
 }
 import ./goal { Goal, Rest }
 import ./place { Cursor, Place, finished_after_moving }
+import ./stack { Stack }
+import ./stroke { Outline, has_one_reading, parse_outline, spell, spells_outline }
+import ./suggest { suggest }
+import ./translate { is_readable, meaning, translate }
+
+// Returns the outline's spelling, or none if no outline would do.
+pub fn easiest_instead(stack: Stack, captured: [Step]) -> Text? {
+  claim if result is some(written) { reads_like(stack, written, captured) }
+
+  goal = InsteadGoal(captured)
+  easiest = try suggest(stack, goal, 1).first()
+  proof insteads_are_alike(goal, captured, meaning(stack, easiest))
+  spell(easiest)
+}
+
+// Whether an outline, as it's written in a reply, reads as these steps do, whatever is around it.
+pub spec fn reads_like(stack: Stack, written: [u8], steps: [Step]) -> Bool {
+  any outline: Outline {
+    spells_outline(written, outline)
+      and is_readable(stack, outline)
+      and are_alike(meaning(stack, outline), steps)
+  }
+}
+
+// An `instead` gives the text that the captured strokes gave, between any steps or none.
+pub proof fn insteads_read_as_before(
+  stack: Stack,
+  written: Str,
+  captured: [Step],
+  left: [Step],
+  right: [Step],
+) {
+  require reads_like(stack, written, captured)
+
+  spec back = translate(stack, parse_outline(written))
+  claim back.is_complete and back.text.bytes == printed(at_start, captured)
+  claim printed(at_start, left + back.steps + right) == printed(at_start, left + captured + right)
+
+  has_one_reading(written)
+  alike_between(left, back.steps, captured, right)
+}
 
 // What the captured strokes gave.
 pub data InsteadGoal {

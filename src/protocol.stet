@@ -1,15 +1,12 @@
 // The wire format. A request is one JSON object in one datagram, and so is its reply.
 import json { Json }
 import ./check { Capture, Proposal }
-import ./commands { Step }
 import ./dictionary { Layer }
-import ./format { alike_between, are_alike, at_start, printed }
-import ./instead { InsteadGoal, insteads_are_alike }
+import ./instead { easiest_instead, reads_like }
 import ./stack { Entry, Stack }
-import ./stroke { Outline, has_one_reading, parse_outline, spell, spells_outline }
-import ./suggest { suggest, writes }
-import ./translate { Translation, is_readable, meaning, translate }
-import ./write { WriteGoal }
+import ./stroke { parse_outline, spell, spells_outline }
+import ./translate { Translation, translate }
+import ./write { offers_for, reads_back }
 
 // The most that UDP carries over IPv4.
 pub const max_datagram_size = 65_507
@@ -115,22 +112,6 @@ fn too_large(datagram: [u8]) -> Text {
   refusal(datagram, :too_large, "the reply wouldn't fit in a datagram, so ask for less")
 }
 
-// Whether an outline, as it's written in a reply, writes the phrase as the goal asks.
-pub spec fn reads_back(stack: Stack, written: [u8], goal: WriteGoal) -> Bool {
-  any outline: Outline {
-    spells_outline(written, outline) and writes(stack, outline, goal)
-  }
-}
-
-pub proof fn offers_translate_back(stack: Stack, written: Str, goal: WriteGoal) {
-  require reads_back(stack, written, goal)
-
-  claim translate(stack, parse_outline(written)).is_complete
-  claim translate(stack, parse_outline(written)).text == goal.text
-
-  has_one_reading(written)
-}
-
 pub fn reply_to(stack: Stack, datagram: [u8]) -> Text {
   // A valid request gets its answer, unless that wouldn't fit.
   claim if json.decode_strict<Request>(datagram) returns asked {
@@ -198,12 +179,9 @@ fn answer_translate(stack: Stack, query: OutlineQuery) -> TranslateReply {
 }
 
 fn answer_write(stack: Stack, query: PhraseQuery) -> WriteReply {
-  claim every written in result.outlines {
-    reads_back(stack, written, WriteGoal { text: query.text })
-  }
+  claim every written in result.outlines { reads_back(stack, written, query.text) }
 
-  outlines = suggest(stack, WriteGoal { text: query.text }, query.limit)
-  WriteReply { id: query.id, outlines: outlines.map(outline => spell(outline)) }
+  WriteReply { id: query.id, outlines: offers_for(stack, query.text, query.limit) }
 }
 
 fn ProposalQuery.proposal(self) -> Proposal {
@@ -241,34 +219,6 @@ fn answer_check(stack: Stack, query: ProposalQuery) -> CheckReply {
   }
 }
 
-// Whether an outline, as it's written in a reply, reads as these steps do, whatever is around it.
-pub spec fn reads_like(stack: Stack, written: [u8], steps: [Step]) -> Bool {
-  any outline: Outline {
-    spells_outline(written, outline)
-      and is_readable(stack, outline)
-      and are_alike(meaning(stack, outline), steps)
-  }
-}
-
-// An `instead` gives the text that the captured strokes gave, between any steps or none.
-pub proof fn insteads_read_as_before(
-  stack: Stack,
-  written: Str,
-  captured: [Step],
-  left: [Step],
-  right: [Step],
-) {
-  require reads_like(stack, written, captured)
-
-  spec back = translate(stack, parse_outline(written))
-  claim back.is_complete and back.text.bytes == printed(at_start, captured)
-  claim printed(at_start, left + back.steps + right) == printed(at_start, left + captured + right)
-
-  has_one_reading(written)
-
-  alike_between(left, back.steps, captured, right)
-}
-
 // With the proposed entry in place, `instead` has to read as the captured strokes did.
 spec fn CaptureReply.reports(self, capture: Capture, changed: Stack) -> Bool {
   spells_outline(@outline, capture.outline)
@@ -295,17 +245,8 @@ fn capture_reply(changed: Stack, capture: Capture) -> CaptureReply {
     outline: spell(capture.outline),
     before: capture.before.text,
     after: capture.after.text,
-    instead: easiest_stand_in(changed, capture.before.steps),
+    instead: easiest_instead(changed, capture.before.steps),
   }
-}
-
-fn easiest_stand_in(stack: Stack, captured: [Step]) -> Text? {
-  claim if result is some(written) { reads_like(stack, written, captured) }
-
-  goal = InsteadGoal(captured)
-  easiest = try suggest(stack, goal, 1).first()
-  proof insteads_are_alike(goal, captured, meaning(stack, easiest))
-  spell(easiest)
 }
 
 fn pieces_of(translation: Translation) -> List<PieceReply> {

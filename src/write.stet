@@ -1,5 +1,5 @@
-// The goal of a `write` request: to print a phrase, and leave the words on either side alone, apart
-// from what punctuation may do.
+// Outlines for a phrase. Each has to print the phrase, and leave the words on either side alone,
+// apart from what punctuation may do.
 part proofs/write
 
 import ./commands { Step }
@@ -7,6 +7,17 @@ import ./format { Flow, after_word, cased, flow_after, format, formats_in_turn, 
 import ./goal { Goal, Rest }
 import ./place { Place, finished_after_moving, gap_only_leads }
 import ./punctuation { ends_with_punctuation, starts_with_punctuation }
+import ./stack { Stack }
+import ./stroke { Outline, has_one_reading, parse_outline, spell, spells_outline }
+import ./suggest { suggest, writes }
+import ./translate { translate }
+
+// Returns the spellings of the easiest `limit` outlines, easiest first.
+pub fn offers_for(stack: Stack, phrase: Text, limit: Size) -> List<Text> {
+  claim every written in result { reads_back(stack, written, phrase) }
+
+  suggest(stack, WriteGoal { text: phrase }, limit).map(outline => spell(outline))
+}
 
 pub data WriteGoal { text: Text }
 
@@ -49,6 +60,22 @@ pub WriteGoal is Goal {
     proof leads_by_moving(self, place, entry, next)
     next
   }
+}
+
+// Whether an outline, as it's written in a reply, meets the goal for the phrase.
+pub spec fn reads_back(stack: Stack, written: [u8], phrase: Text) -> Bool {
+  any outline: Outline {
+    spells_outline(written, outline) and writes(stack, outline, WriteGoal { text: phrase })
+  }
+}
+
+pub proof fn offers_translate_back(stack: Stack, written: Str, phrase: Text) {
+  require reads_back(stack, written, phrase)
+
+  claim translate(stack, parse_outline(written)).is_complete
+  claim translate(stack, parse_outline(written)).text == phrase
+
+  has_one_reading(written)
 }
 
 // What follows a plain word when these steps come next, and then a second plain word.

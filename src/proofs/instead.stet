@@ -53,7 +53,8 @@ proof fn leads_by_keeping_up(
   }
 }
 
-pub proof fn insteads_are_alike(goal: InsteadGoal, captured: [Step], steps: [Step]) {
+// Steps that meet the goal for some captured ones can replace them anywhere.
+proof fn insteads_are_alike(goal: InsteadGoal, captured: [Step], steps: [Step]) {
   require goal.has_readings_of(captured), goal.is_met_from(goal.start(), steps)
 
   claim are_alike(steps, captured)
