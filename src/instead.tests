@@ -1,4 +1,4 @@
-import ./goals { accepts, entries_in }
+import ./goal_helpers { accepts, entries_in }
 
 fn may_be_instead(captured: Str, entries: Str) -> Bool {
   accepts(InsteadGoal(entries_in(captured).flat_map(steps => steps)), entries_in(entries))

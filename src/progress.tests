@@ -1,4 +1,4 @@
-import ./goals { may_write }
+import ./goal_helpers { may_write }
 
 test "a bare command is only used where it's needed" {
   expect may_write("ab", `a/{^}/b`) and may_write("A", `{-|}/a`) and may_write("a", `{>}/A`)

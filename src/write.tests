@@ -1,4 +1,4 @@
-import ./goals { accepts, may_write }
+import ./goal_helpers { accepts, may_write }
 
 test "the words on either side are only touched by punctuation" {
   expect may_write(",", `{,}`) and may_write("a.", `a/{.}`) and may_write("a.", `a.{>}`)
