@@ -128,8 +128,7 @@ fn candidates(stack: Stack, folded: [u8]) -> List<Candidate> {
   claim are_matches(stack, result)
 
   // A space may be a candidate's own, or the one that formatting puts in front of it.
-  var texts: List<[u8]> = [folded]
-  if folded.strip_prefix(" ") is some(rest) { texts.push(rest) }
+  texts: [[u8]] = if folded.strip_prefix(" ") is some(rest) { [folded, rest] } else { [folded] }
   entry_candidates(stack, texts) + number_candidates(stack, texts)
 }
 
