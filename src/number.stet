@@ -56,6 +56,9 @@ pub fn digits_of(stroke: Stroke) -> Text? {
 
 // Returns each number stroke whose digits the text begins with.
 pub fn number_strokes_at(text: [u8]) -> List<Stroke> {
+  // A search asks this all through a phrase, which is mostly letters and spaces.
+  if text.first() is not some('0'..='9') { return [] }
+
   var strokes = List<Stroke>(), bits = Key.number_bar.added_to(0)
   for key in Key.all {
     next = text.get(strokes.size) else break

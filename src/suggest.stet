@@ -146,8 +146,8 @@ fn entry_candidates(stack: Stack, texts: [[u8]]) -> List<Candidate> {
 
   only_whole_words = has_only_whole_words(stack)
   var outlines = Set<Outline>()
-  for dictionary in stack.dictionaries {
-    for text in texts {
+  for text in texts {
+    for dictionary in stack.dictionaries {
       dictionary.find_prefixes(text, only_whole_words, edit outlines)
     }
   }
@@ -172,10 +172,15 @@ fn entry_candidates(stack: Stack, texts: [[u8]]) -> List<Candidate> {
 fn number_candidates(stack: Stack, texts: [[u8]]) -> List<Candidate> {
   claim are_matches(stack, result)
 
-  texts.flat_map(text => number_strokes_at(text)).filter_map(stroke => {
-    outline: Outline = [stroke]
-    if stack.has(outline) { return none }
-    digits = digits_of(stroke) else panic("a number stroke has digits")
-    Candidate { steps: [:part(:glued, digits)], outlines: [Frozen.of(outline)] }
-  })
+  var found = List<Candidate>()
+  for text in texts {
+    for stroke in number_strokes_at(text) {
+      outline: Outline = [stroke]
+      if stack.has(outline) { continue }
+      digits = digits_of(stroke) else panic("a number stroke has digits")
+      found.push(Candidate { steps: [:part(:glued, digits)], outlines: [Frozen.of(outline)] })
+    }
+  }
+
+  found
 }
