@@ -44,6 +44,7 @@ These are in the words of the stenographer who uses the server.
 - Each dictionary is one file. A flag that's given twice ends the server with exit code 2.
 - A bad or missing file at startup ends the server with exit code 2. Later it's logged, and all
   three dictionaries stay as they were until it's mended. SIGHUP reloads at once.
+- A port that's in use ends the server with exit code 1.
 - A path that's a pipe or a device at startup is never read again, even if a file takes its place.
   A file that later becomes one is a bad file.
 - A capture is the shortest sequence that shows the clash, and never has an untranslated stroke
