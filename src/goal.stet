@@ -35,15 +35,3 @@ pub spec fn Goal.leads(self, from: Self.State, entry: [Step], to: Self.State) ->
     if @is_met_from(to, rest.steps) { @is_met_from(from, entry + rest.steps) }
   }
 }
-
-pub proof fn met_after_leading<G: Goal>(
-  goal: G,
-  from: G.State,
-  entry: [Step],
-  to: G.State,
-  rest: Rest,
-) {
-  require goal.leads(from, entry, to), goal.is_met_from(to, rest.steps)
-
-  claim goal.is_met_from(from, entry + rest.steps)
-}

@@ -6,7 +6,7 @@
 part proofs/suggest
 
 import ./commands { Step, steps_of }
-import ./goal { Goal, Rest, met_after_leading }
+import ./goal { Goal }
 import ./number { digits_of, number_strokes_at }
 import ./progress { Progress }
 import ./stack { Stack }

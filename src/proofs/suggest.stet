@@ -89,12 +89,8 @@ proof fn outline_along_link<G: Goal>(
   claim is_readable(stack, outline)
     and goal.is_met_from(from.progress.state, meaning(stack, outline))
 
+  // The outline reads as `first` and then `rest`, and the link leads from one to the other.
   join_is_longest(stack, from.preceding, first, to.preceding, rest, exposed, outline)
-  ending: Outline = outline[first.size..]
-  steps = stack.steps_for(first)
-  met_after_leading(goal, from.progress.state, steps, to.progress.state, Rest {
-    steps: meaning(stack, ending),
-  })
 }
 
 proof fn way_along_link<G: Goal>(
